@@ -1,0 +1,20 @@
+# Notes
+
+## Open questions
+- **When does a stream stop being active?** SPEC.md doesn't say. Here it's when its hub reports it
+  silent, after the last of its pulses, or when the run ends. There's no timeout, since a timeout
+  can't tell a late stream from a dead one, and would make the events depend on batch sizes. The
+  price is that a stream which goes quiet with no report holds every later window open until it
+  speaks again or the run ends.
+- **Does an event hold only the neighbors' pulses?** Here it holds every pulse in the detector
+  during its windows, noise included. So two flashes at the same time are one event, however far
+  apart they are.
+
+## Rules that must always hold
+1. No pulse belongs to two events.
+2. Every event has pulses from enough distinct neighboring sensors within one window.
+3. No flash is lost or cut: a window with enough neighbors is in one event, with all its pulses.
+4. A window closes only after every active stream has passed its end.
+5. A silent stream holds nothing up.
+6. Changing the batch sizes, or the order in which streams arrive, never changes the replacement's
+   events.
