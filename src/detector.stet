@@ -1,0 +1,38 @@
+// Where the sensors are. They hang on vertical strings, which stand in a square grid.
+
+// The limits on a detector's sides keep a sensor's number within the C module's 32 bits.
+pub type Side = Int where 1 <= it <= 1000
+
+// Sensors are numbered down each string, and strings along each row.
+pub type Sensor = Int where 0 <= it < 1_000_000_000
+
+pub data Detector {
+  width: Side,   // strings along each side of the grid
+  levels: Side,  // sensors on each string
+}
+
+pub data Place { row: Size, column: Size, level: Size }
+
+// Strings are much further apart than the sensors on one.
+const neighbor_strings = 1
+const neighbor_levels = 2
+
+pub fn Detector.string_count(self) -> Size { @width * @width }
+
+pub fn Detector.sensor_count(self) -> Size { @string_count() * @levels }
+
+pub fn Detector.string_of(self, sensor: Sensor) -> Size { sensor / @levels }
+
+pub fn Detector.place(self, sensor: Sensor) -> Place {
+  string = @string_of(sensor)
+  Place { row: string / @width, column: string % @width, level: sensor % @levels }
+}
+
+// A sensor counts as one of its own neighbors.
+pub fn Detector.are_neighbors(self, first: Sensor, second: Sensor) -> Bool {
+  a = @place(first)
+  b = @place(second)
+  (a.row - b.row).abs() <= neighbor_strings
+    and (a.column - b.column).abs() <= neighbor_strings
+    and (a.level - b.level).abs() <= neighbor_levels
+}
