@@ -1,0 +1,153 @@
+// Merges the sensors' streams into one, in time order. A pulse waits here until no active stream
+// could still send an earlier one.
+import ./detector { Sensor }
+import ./timeline { Pulse, Time }
+
+pub type Progress =
+  | reached(Time)  // The stream has sent every pulse from before this time.
+  | silent         // The stream has sent all that it ever will.
+
+// One delivery from a sensor, and how far its stream has come after it.
+pub data Batch { sensor: Sensor, pulses: List<Pulse>, progress: Progress }
+
+pub type Refusal = unknown_sensor | already_silent | went_backward
+
+// This is later than the end of any window, with room to spare.
+pub const end_of_time = 1 << 60
+
+pub type Horizon = Int where 0 <= it <= end_of_time
+
+// The earliest time that the stream's next pulse could have.
+pub fn Progress.horizon(self) -> Horizon {
+  match self {
+    :reached(time) => time
+    :silent => end_of_time
+  }
+}
+
+pub spec fn is_slowest(horizon: Int, streams: [Progress]) -> Bool {
+  every stream in streams { horizon <= stream.horizon() }
+    and (horizon == end_of_time or any stream in streams { horizon == stream.horizon() })
+}
+
+// A batch has to come from an active stream, and keep that stream's earlier promise.
+pub spec fn Batch.follows(self, streams: [Progress]) -> Bool {
+  @sensor < streams.size
+    and streams[@sensor] is :reached(time)
+    and time <= @progress.horizon()
+    and every pulse in @pulses { time <= pulse.time }
+}
+
+pub type Merger {
+  pub readonly streams: List<Progress>,
+  pub readonly horizon: Horizon,  // Every pulse from before this time has been released.
+  waiting: Heap<Pulse>,
+}
+  claim is_slowest(@horizon, @streams)
+  claim is_heap(@waiting.items(), (a, b) => a < b)
+  claim every pulse in @waiting.items() { @horizon <= pulse.time }
+
+pub spec fn Merger.held(self) -> [Pulse] { @waiting.items() }
+
+pub fn Merger.new(sensor_count: Size) -> Merger {
+  claim result.held().size == 0
+  claim result.streams.size == sensor_count
+  claim every stream in result.streams { stream == :reached(0) }
+
+  streams = List.filled(sensor_count, Progress.reached(0))
+  Merger { horizon: slowest(streams), streams, waiting: Heap() }
+}
+
+// Returns the pulses that every active stream has now passed.
+pub fn Merger.add(edit self, batch: Batch) -> List<Pulse> {
+  claim succeeds == batch.follows(old @streams)
+  claim if fails { identical(self, old self) }
+  claim if succeeds {
+    @streams == (old @streams).with_item_at(batch.sensor, batch.progress)
+  }
+
+  claim if succeeds {
+    is_permutation(result + @held(), (old self).held() + batch.pulses)
+  }
+
+  claim if succeeds { is_sorted_between(result, old @horizon, @horizon) }
+
+  before = @streams.get(batch.sensor) else fail Refusal.unknown_sensor
+  :reached(promised) = before else fail Refusal.already_silent
+  if batch.progress.horizon() < promised or batch.pulses.any(pulse => pulse.time < promised) {
+    fail Refusal.went_backward
+  }
+
+  hold(edit @waiting, batch.pulses)
+  @streams[batch.sensor] = batch.progress
+
+  // Only the slowest stream can move the horizon.
+  if promised == @horizon { @horizon = slowest(@streams) }
+  release(edit @waiting, @horizon)
+}
+
+// Ends the run. Every stream falls silent, so this returns all the pulses that were waiting.
+pub fn Merger.finish(edit self) -> List<Pulse> {
+  claim @horizon == end_of_time and @held().size == 0
+  claim is_permutation(result, (old self).held())
+  claim is_sorted_between(result, old @horizon, @horizon)
+
+  @streams = List.filled(@streams.size, Progress.silent)
+  @horizon = end_of_time
+  release(edit @waiting, @horizon)
+}
+
+pub spec fn is_sorted_between(pulses: [Pulse], from: Int, until: Int) -> Bool {
+  from <= until
+    and pulses.sorted((a, b) => a < b)
+    and every pulse in pulses { from <= pulse.time < until }
+}
+
+fn slowest(streams: [Progress]) -> Horizon {
+  claim is_slowest(result, streams)
+
+  var horizon: Horizon = end_of_time
+  for at, stream in streams {
+    invariant is_slowest(horizon, streams[..at])
+
+    horizon = min(horizon, stream.horizon())
+  }
+
+  horizon
+}
+
+fn hold(edit waiting: Heap<Pulse>, pulses: [Pulse]) {
+  proved require is_heap(waiting.items(), (a, b) => a < b)
+  claim is_heap(waiting.items(), (a, b) => a < b)
+  claim is_permutation(waiting.items(), (old waiting).items() + pulses)
+
+  for at, pulse in pulses {
+    invariant is_heap(waiting.items(), (a, b) => a < b)
+    invariant is_permutation(waiting.items(), (old waiting).items() + pulses[..at])
+
+    waiting.push(pulse, (a, b) => a < b)
+  }
+}
+
+fn release(edit waiting: Heap<Pulse>, horizon: Horizon) -> List<Pulse> {
+  proved require is_heap(waiting.items(), (a, b) => a < b)
+  claim is_heap(waiting.items(), (a, b) => a < b)
+  claim is_permutation(result + waiting.items(), (old waiting).items())
+  claim is_sorted_between(result, 0, horizon)
+  claim every pulse in waiting.items() { horizon <= pulse.time }
+
+  var released = List<Pulse>()
+  while waiting.peek() is some(next) and next.time < horizon {
+    invariant is_heap(waiting.items(), (a, b) => a < b)
+    invariant is_permutation(released + waiting.items(), (old waiting).items())
+    invariant is_sorted_between(released, 0, horizon)
+    invariant every early in released {
+      every late in waiting.items() { not (late < early) }
+    }
+
+    released.push(next)
+    waiting.pop((a, b) => a < b)
+  }
+
+  released
+}

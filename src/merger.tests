@@ -1,0 +1,47 @@
+// Sends a batch, and returns the times and sensors of the pulses that it releases.
+fn Merger.send(
+  edit self,
+  sensor: Sensor,
+  times: [Time],
+  progress: Progress,
+) -> List<(Time, Sensor)> {
+  pulses = times.map(time => Pulse { time, sensor, id: 0 })
+  @add(Batch { sensor, pulses, progress }).map(pulse => (pulse.time, pulse.sensor))
+}
+
+test "pulses wait for a late stream, and then come out in order" {
+  var merger = Merger(2)
+  expect merger.send(0, [10, 30, 50], :reached(90)).is_empty()
+  expect merger.send(1, [20], :reached(40)) == [(10, 0), (20, 1), (30, 0)]
+}
+
+test "a stream that has only reached a time may still tie with it" {
+  var merger = Merger(2)
+  expect merger.send(1, [10], :reached(90)).is_empty()
+  expect merger.send(0, [], :reached(10)).is_empty()
+  expect merger.send(0, [10], :reached(11)) == [(10, 0), (10, 1)]
+}
+
+test "a silent stream holds nothing up, and its last pulses are kept" {
+  var merger = Merger(2)
+  expect merger.send(0, [10, 30], :reached(40)).is_empty()
+  expect merger.send(1, [20, 50], :silent) == [(10, 0), (20, 1), (30, 0)]
+  expect merger.send(0, [], :silent) == [(50, 1)]
+}
+
+test "the end of the run releases what waited for a stream that never spoke" {
+  var merger = Merger(2)
+  expect merger.send(0, [30, 10], :reached(40)).is_empty()
+  expect merger.finish().map(pulse => pulse.time) == [10, 30]
+}
+
+test "a batch that breaks its stream's promise is refused" {
+  var merger = Merger(2)
+  _ = merger.send(0, [], :reached(40))
+  _ = merger.send(1, [], :silent)
+  expect merger.send(0, [50, 39], :reached(60)) fails :went_backward
+  expect merger.send(0, [], :reached(39)) fails :went_backward
+  expect merger.send(1, [50], :reached(60)) fails :already_silent
+  expect merger.send(2, [], :silent) fails :unknown_sensor
+  expect merger.finish().is_empty()
+}
