@@ -1,0 +1,155 @@
+// Groups a merged stream of pulses into events, keeping only the pulses that it may still need.
+part proofs/grouper
+
+import ./coincidence { Trigger }
+import ./joining { joined, with_window }
+import ./merger { Horizon, end_of_time }
+import ./timeline { Pulse, Span, is_in_time_order, pulses_during }
+
+pub data Event { span: Span, pulses: List<Pulse> }
+
+pub spec fn triggered_windows(trigger: Trigger, openers: [Pulse], pulses: [Pulse]) -> [Span] {
+  openers
+    .filter(opener => trigger.has_enough_sensors(opener, pulses))
+    .map(opener => trigger.window(opener))
+}
+
+// The pulses whose windows end before the horizon.
+spec fn closed_openers(trigger: Trigger, pulses: [Pulse], horizon: Int) -> [Pulse] {
+  pulses.filter(pulse => pulse.time + trigger.window_ns < horizon)
+}
+
+spec fn pulses_since(time: Int, pulses: [Pulse]) -> [Pulse] {
+  pulses.filter(pulse => time <= pulse.time)
+}
+
+pub type Grouper {
+  pub readonly trigger: Trigger,
+  pub readonly horizon: Horizon = 0,  // Windows that end before this are closed.
+  open_spans: List<Span> = [],        // A later window could still join these.
+  recent: List<Pulse> = [],
+  recent_since: Int,
+  pub readonly seen: ProofOnly<List<Pulse>> = proof_only([]),
+  pub readonly emitted: ProofOnly<List<Event>> = proof_only([]),
+}
+  claim is_in_time_order(@seen)
+  claim @emitted.map(event => event.span) + @open_spans
+    == joined(triggered_windows(@trigger, closed_openers(@trigger, @seen, @horizon), @seen))
+  claim every event in @emitted { event.pulses == pulses_during(event.span, @seen) }
+  claim every event in @emitted { event.span.end + @trigger.window_ns < @horizon }
+  claim @recent == pulses_since(@recent_since, @seen) and is_in_time_order(@recent)
+  claim @recent_since <= @horizon - @trigger.window_ns
+  claim every span in @open_spans { @recent_since <= span.start and span.end < 1 << 54 }
+
+pub fn Grouper.new(trigger: Trigger) -> Grouper {
+  claim result.trigger == trigger and result.horizon == 0
+  claim result.seen.size == 0 and result.emitted.size == 0
+
+  Grouper { trigger, recent_since: -trigger.window_ns }
+}
+
+// Takes all the pulses between the last horizon and this one, and returns the events that no later
+// pulse could change.
+pub fn Grouper.advance(edit self, pulses: [Pulse], horizon: Horizon) -> List<Event> {
+  proved require @horizon <= horizon and every pulse in pulses { @horizon <= pulse.time }
+  proved require is_in_time_order(@seen + pulses)
+  claim @trigger == old @trigger and @horizon == horizon
+  claim @seen == old @seen + pulses and @emitted == old @emitted + result
+  claim if horizon == end_of_time { are_events_of(@emitted, @trigger, @seen) }
+
+  @receive(pulses)
+  @close_windows(horizon)
+  events = @take_events()
+  @forget_old_pulses()
+  prove if horizon == end_of_time { closed_openers(@trigger, @seen, horizon) == @seen }
+  events
+}
+
+// What the events of a whole run are: its triggered windows, joined, each with all of its pulses.
+pub spec fn are_events_of(events: [Event], trigger: Trigger, pulses: [Pulse]) -> Bool {
+  events.map(event => event.span) == joined(triggered_windows(trigger, pulses, pulses))
+    and every event in events { event.pulses == pulses_during(event.span, pulses) }
+}
+
+fn Grouper.receive(edit self, pulses: [Pulse]) {
+  proved require every pulse in pulses { @horizon <= pulse.time }
+  proved require is_in_time_order(@seen + pulses)
+  claim @seen == old @seen + pulses
+
+  proof later_pulses_change_no_closed_window(@trigger, @seen, pulses, @horizon)
+  prove every event in @emitted { event.pulses == pulses_during(event.span, @seen + pulses) } by {
+    later_pulses_are_outside(event.span, @seen, pulses)
+  }
+
+  @recent.extend(pulses)
+  @seen = proof_only(@seen + pulses)
+}
+
+fn Grouper.close_windows(edit self, horizon: Horizon) {
+  proved require @horizon <= horizon
+  claim @horizon == horizon
+
+  window_ns = @trigger.window_ns
+  openers = Span { start: @horizon - window_ns, end: horizon - window_ns - 1 }.select(@recent)
+  windows = find_triggered(@trigger, openers, @recent)
+
+  spec closed = triggered_windows(@trigger, closed_openers(@trigger, @seen, @horizon), @seen)
+  proof recent_pulses_decide_new_windows(@trigger, @seen, @recent_since, @horizon, horizon)
+  for at, window in windows {
+    invariant @emitted.map(event => event.span) + @open_spans == joined(closed + windows[..at])
+    invariant every span in @open_spans { @recent_since <= span.start and span.end < 1 << 54 }
+
+    proof emitted_spans_stay(
+      @emitted.map(event => event.span),
+      @open_spans,
+      closed + windows[..at],
+      window,
+    )
+    joining.add_window(edit @open_spans, window)
+  }
+
+  @horizon = horizon
+}
+
+fn find_triggered(trigger: Trigger, openers: [Pulse], pulses: [Pulse]) -> List<Span> {
+  proved require is_in_time_order(pulses)
+  claim result == triggered_windows(trigger, openers, pulses)
+  claim every window in result {
+    any opener in openers { window == trigger.window(opener) }
+  }
+
+  openers.filter(opener => trigger.fires(opener, pulses)).map(opener => trigger.window(opener))
+}
+
+// A span is finished once a window that opens at its very end would have closed.
+fn Grouper.take_events(edit self) -> List<Event> {
+  claim @emitted == old @emitted + result
+  claim if @horizon == end_of_time { @open_spans.size == 0 }
+
+  finished =
+    @open_spans.find_where(span => span.end + @trigger.window_ns >= @horizon) else @open_spans.size
+  prove every span in @open_spans {
+    pulses_during(span, @recent) == pulses_during(span, @seen)
+  } by {
+    older_pulses_are_outside(span, @seen, @recent_since)
+  }
+
+  events = @open_spans[..finished].map(span => Event { span, pulses: span.select(@recent) })
+  @open_spans.remove_range(0, finished)
+  @emitted = proof_only(@emitted + events)
+  events
+}
+
+fn Grouper.forget_old_pulses(edit self) {
+  var needed_since = @horizon - @trigger.window_ns
+  for span in @open_spans {
+    invariant @recent_since <= needed_since
+
+    needed_since = min(needed_since, span.start)
+  }
+
+  @recent.remove_range(0, @recent.partition_point(pulse => pulse.time < needed_since))
+  prove @recent == pulses_since(needed_since, old @recent)
+  proof forgetting_twice(@seen, @recent_since, needed_since)
+  @recent_since = needed_since
+}

@@ -1,0 +1,97 @@
+// Why a Grouper can decide each window from the few pulses that it holds.
+part of grouper
+
+proof fn later_pulses_are_outside(span: Span, pulses: [Pulse], later: [Pulse]) {
+  require every pulse in later { span.end < pulse.time }
+  claim pulses_during(span, pulses + later) == pulses_during(span, pulses)
+}
+
+proof fn older_pulses_are_outside(span: Span, pulses: [Pulse], since: Int) {
+  require since <= span.start
+  claim pulses_during(span, pulses_since(since, pulses)) == pulses_during(span, pulses)
+}
+
+proof fn only_pulses_in_windows_count(trigger: Trigger, openers: [Pulse], a: [Pulse], b: [Pulse]) {
+  require every opener in openers {
+    pulses_during(trigger.window(opener), a) == pulses_during(trigger.window(opener), b)
+  }
+
+  claim triggered_windows(trigger, openers, a) == triggered_windows(trigger, openers, b)
+
+  filter_same(
+    openers,
+    opener => trigger.has_enough_sensors(opener, a),
+    opener => trigger.has_enough_sensors(opener, b),
+  )
+}
+
+proof fn later_pulses_change_no_closed_window(
+  trigger: Trigger,
+  seen: [Pulse],
+  later: [Pulse],
+  horizon: Int,
+) {
+  require every pulse in later { horizon <= pulse.time }
+  claim triggered_windows(trigger, closed_openers(trigger, seen + later, horizon), seen + later)
+    == triggered_windows(trigger, closed_openers(trigger, seen, horizon), seen)
+
+  openers = closed_openers(trigger, seen, horizon)
+  prove closed_openers(trigger, seen + later, horizon) == openers
+  prove every opener in openers {
+    pulses_during(trigger.window(opener), seen + later)
+      == pulses_during(trigger.window(opener), seen)
+  } by {
+    later_pulses_are_outside(trigger.window(opener), seen, later)
+  }
+
+  only_pulses_in_windows_count(trigger, openers, seen + later, seen)
+}
+
+proof fn recent_pulses_decide_new_windows(
+  trigger: Trigger,
+  seen: [Pulse],
+  since: Int,
+  from: Horizon,
+  until: Horizon,
+) {
+  require is_in_time_order(seen), since <= from - trigger.window_ns, from <= until
+
+  spec recent = pulses_since(since, seen)
+  spec opened = Span { start: from - trigger.window_ns, end: until - trigger.window_ns - 1 }
+  claim triggered_windows(trigger, closed_openers(trigger, seen, until), seen)
+    == triggered_windows(trigger, closed_openers(trigger, seen, from), seen)
+      + triggered_windows(trigger, pulses_during(opened, recent), recent)
+
+  openers = pulses_during(opened, seen)
+  older_pulses_are_outside(opened, seen, since)
+  openers_close_in_order(trigger, seen, from, until)
+  prove every opener in openers {
+    pulses_during(trigger.window(opener), recent) == pulses_during(trigger.window(opener), seen)
+  } by {
+    older_pulses_are_outside(trigger.window(opener), seen, since)
+  }
+
+  only_pulses_in_windows_count(trigger, openers, recent, seen)
+}
+
+proof fn openers_close_in_order(trigger: Trigger, seen: [Pulse], from: Horizon, until: Horizon) {
+  require is_in_time_order(seen), from <= until
+
+  spec opened = Span { start: from - trigger.window_ns, end: until - trigger.window_ns - 1 }
+  claim closed_openers(trigger, seen, until)
+    == closed_openers(trigger, seen, from) + pulses_during(opened, seen)
+
+  if seen.size > 0 {
+    openers_close_in_order(trigger, seen[..seen.size - 1], from, until)
+  }
+}
+
+proof fn emitted_spans_stay(emitted: [Span], open: [Span], windows: [Span], window: Span) {
+  require emitted + open == joined(windows), every span in emitted { span.end < window.start }
+  claim emitted + with_window(open, window) == joined(windows + [window])
+}
+
+proof fn forgetting_twice(pulses: [Pulse], first: Int, second: Int) {
+  require first <= second
+  claim pulses_since(second, pulses_since(first, pulses)) == pulses_since(second, pulses)
+}
