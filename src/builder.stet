@@ -1,0 +1,63 @@
+// The replacement event builder. Batches of pulses with corrected times go in, and events come out.
+import ./coincidence { Trigger }
+import ./grouper { Event, Grouper, are_events_of }
+import ./merger { Batch, Merger, Progress, is_sorted_between }
+import ./timeline { Pulse }
+
+pub type Builder {
+  merging: Merger,
+  grouping: Grouper,
+  pub readonly received: ProofOnly<List<Pulse>> = proof_only([]),
+}
+  claim @grouping.horizon == @merging.horizon
+  claim is_sorted_between(@grouping.seen, 0, @merging.horizon)
+  claim is_permutation(@grouping.seen + @merging.held(), @received)
+
+pub spec fn Builder.trigger(self) -> Trigger { @grouping.trigger }
+pub spec fn Builder.streams(self) -> [Progress] { @merging.streams }
+pub spec fn Builder.merged(self) -> [Pulse] { @grouping.seen }
+pub spec fn Builder.emitted(self) -> [Event] { @grouping.emitted }
+
+// Every pulse that came in has been merged, and all their events have come out.
+pub spec fn Builder.is_finished(self) -> Bool {
+  is_permutation(@merged(), @received)
+    and @merged().sorted((a, b) => a < b)
+    and are_events_of(@emitted(), @trigger(), @merged())
+}
+
+// Every sensor's stream starts out active.
+pub fn Builder.new(trigger: Trigger) -> Builder {
+  claim result.trigger() == trigger and result.received.size == 0 and result.emitted().size == 0
+  claim result.streams().size == trigger.detector.sensor_count()
+  claim every stream in result.streams() { stream == :reached(0) }
+
+  Builder { merging: Merger(trigger.detector.sensor_count()), grouping: Grouper(trigger) }
+}
+
+// Returns the events that this batch completes. It fails with a merger.Refusal if the batch doesn't
+// follow its stream's last one.
+pub fn Builder.add(edit self, batch: Batch) -> List<Event> {
+  claim succeeds == batch.follows((old self).streams())
+  claim if fails { identical(self, old self) }
+  claim @trigger() == (old self).trigger()
+  claim if succeeds {
+    @streams() == (old self).streams().with_item_at(batch.sensor, batch.progress)
+  }
+
+  claim if succeeds { @received == old @received + batch.pulses }
+  claim if succeeds { @emitted() == (old self).emitted() + result }
+
+  pulses = @merging.add(batch)
+  @received = proof_only(@received + batch.pulses)
+  @grouping.advance(pulses, @merging.horizon)
+}
+
+// Ends the run, and returns the remaining events.
+pub fn Builder.finish(edit self) -> List<Event> {
+  claim @is_finished()
+  claim @trigger() == (old self).trigger() and @received == old @received
+  claim @emitted() == (old self).emitted() + result
+
+  pulses = @merging.finish()
+  @grouping.advance(pulses, @merging.horizon)
+}

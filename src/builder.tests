@@ -1,0 +1,102 @@
+import random
+import ./detector { Detector }
+import ./timeline { Span }
+
+// The world is small, so that pulses often tie, and land on the ends of windows.
+const last_time = 60
+const sensor_count = 6
+
+type Window = Int where 0 <= it <= 6
+type Threshold = Int where 1 <= it <= 4
+
+fn one_string(window_ns: Window, min_sensors: Threshold) -> Trigger {
+  Trigger { detector: Detector { width: 1, levels: sensor_count }, window_ns, min_sensors }
+}
+
+// Works out the events from all the pulses at once, a nanosecond at a time.
+fn model_events(pulses: [Pulse], window: Int, threshold: Int) -> List<Event> {
+  var events = List<Event>(), end = -1
+  for now in 0..=last_time {
+    current = pulses.filter(pulse => pulse.time == now).sorted_by(pulse => (pulse.sensor, pulse.id))
+    for opener in current {
+      var lit = 0
+      for sensor in opener.sensor - 2..=opener.sensor + 2 {
+        if pulses.any(pulse => pulse.sensor == sensor and now <= pulse.time <= now + window) {
+          lit += 1
+        }
+      }
+
+      if lit < threshold { continue }
+      if now > end {
+        events.push(Event { span: Span { start: now, end: now }, pulses: [] })
+      }
+
+      end = now + window
+    }
+
+    if now <= end {
+      edit event = events[events.size - 1]
+      event.span.end = end
+      event.pulses.extend(current)
+    }
+  }
+
+  events
+}
+
+fn random_pulses(edit rng: random.Rng) -> List<Pulse> {
+  List.filled_by(rng.below(50), id => Pulse {
+    time: rng.below(last_time + 1),
+    sensor: rng.below(sensor_count),
+    id,
+  })
+}
+
+test "any batches in any order give the model's events, each as soon as it's safe" (
+  seed: u64,
+  window: Window,
+  threshold: Threshold,
+) {
+  var rng = random.new(seed)
+  pulses = random_pulses(edit rng)
+  expected = model_events(pulses, window, threshold)
+
+  var builder = Builder(one_string(window, threshold)), events = List<Event>()
+  var active = List.filled_by(sensor_count, sensor => (sensor, 0))
+  while active.any(((_, reached)) => reached <= last_time) {
+    // One stream sends its next stretch of time. After its last pulse, it may fall silent.
+    (sensor, from) = active.remove(rng.below(active.size))
+    until = from + rng.below(25)
+    is_silent = until > last_time and rng.chance(0.5)
+    if not is_silent { active.push((sensor, until)) }
+    events.append(builder.add(Batch {
+      sensor,
+      pulses: pulses.filter(pulse => pulse.sensor == sensor and from <= pulse.time < until),
+      progress: if is_silent { :silent } else { :reached(until) },
+    }))
+
+    expect events
+      == expected.filter(event => active.all(((_, reached)) => event.span.end + window < reached))
+  }
+
+  expect events + builder.finish() == expected
+}
+
+test "a flash waits for a distant stream until that falls silent" {
+  var builder = Builder(one_string(5, 2))
+  for sensor in 0..5 {
+    pulses: List<Pulse> = if sensor < 2 { [Pulse { time: 10, sensor, id: sensor }] } else { [] }
+    expect builder.add(Batch { sensor, pulses, progress: :reached(1000) }).is_empty()
+  }
+
+  expect builder.add(Batch { sensor: 5, pulses: [], progress: :silent }).size == 1
+  expect builder.finish().is_empty()
+}
+
+test "the longest window can open at the latest time" {
+  latest = (1 << 53) - 1
+  var builder = Builder(Trigger { ..one_string(0, 1), window_ns: latest })
+  pulses: List<Pulse> = [Pulse { time: latest, sensor: 0, id: 0 }]
+  expect builder.add(Batch { sensor: 0, pulses, progress: :reached(latest) }).is_empty()
+  expect builder.finish() == [Event { span: Span { start: latest, end: 2 * latest }, pulses }]
+}
