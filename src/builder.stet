@@ -2,7 +2,7 @@
 import ./coincidence { Trigger }
 import ./grouper { Event, Grouper, are_events_of }
 import ./merger { Batch, Merger, Progress, is_sorted_between }
-import ./timeline { Pulse }
+import ./timeline { Pulse, Span }
 
 pub type Builder {
   merging: Merger,
@@ -17,6 +17,11 @@ pub spec fn Builder.trigger(self) -> Trigger { @grouping.trigger }
 pub spec fn Builder.streams(self) -> [Progress] { @merging.streams }
 pub spec fn Builder.merged(self) -> [Pulse] { @grouping.seen }
 pub spec fn Builder.emitted(self) -> [Event] { @grouping.emitted }
+
+// The triggered windows that have closed so far, joined.
+pub spec fn Builder.closed_spans(self) -> [Span] {
+  @emitted().map(event => event.span) + @grouping.open_spans
+}
 
 // Every pulse that came in has been merged, and all their events have come out.
 pub spec fn Builder.is_finished(self) -> Bool {

@@ -6,6 +6,9 @@ import ./joining { joined, with_window }
 import ./merger { Horizon, end_of_time }
 import ./timeline { Pulse, Span, is_in_time_order, pulses_during }
 
+// A window's start and its length are each a Time.
+const after_every_window = 1 << 54
+
 pub data Event { span: Span, pulses: List<Pulse> }
 
 pub spec fn triggered_windows(trigger: Trigger, openers: [Pulse], pulses: [Pulse]) -> [Span] {
@@ -25,8 +28,8 @@ spec fn pulses_since(time: Int, pulses: [Pulse]) -> [Pulse] {
 
 pub type Grouper {
   pub readonly trigger: Trigger,
-  pub readonly horizon: Horizon = 0,  // Windows that end before this are closed.
-  open_spans: List<Span> = [],        // A later window could still join these.
+  pub readonly horizon: Horizon = 0,         // Windows that end before this are closed.
+  pub readonly open_spans: List<Span> = [],  // A later window could still join these.
   recent: List<Pulse> = [],
   recent_since: Int,
   pub readonly seen: ProofOnly<List<Pulse>> = proof_only([]),
@@ -39,7 +42,9 @@ pub type Grouper {
   claim every event in @emitted { event.span.end + @trigger.window_ns < @horizon }
   claim @recent == pulses_since(@recent_since, @seen) and is_in_time_order(@recent)
   claim @recent_since <= @horizon - @trigger.window_ns
-  claim every span in @open_spans { @recent_since <= span.start and span.end < 1 << 54 }
+  claim every span in @open_spans {
+    @recent_since <= span.start and span.end < min(@horizon, after_every_window)
+  }
 
 pub fn Grouper.new(trigger: Trigger) -> Grouper {
   claim result.trigger == trigger and result.horizon == 0
@@ -97,7 +102,9 @@ fn Grouper.close_windows(edit self, horizon: Horizon) {
   proof recent_pulses_decide_new_windows(@trigger, @seen, @recent_since, @horizon, horizon)
   for at, window in windows {
     invariant @emitted.map(event => event.span) + @open_spans == joined(closed + windows[..at])
-    invariant every span in @open_spans { @recent_since <= span.start and span.end < 1 << 54 }
+    invariant every span in @open_spans {
+      @recent_since <= span.start and span.end < min(horizon, after_every_window)
+    }
 
     proof emitted_spans_stay(
       @emitted.map(event => event.span),

@@ -1,0 +1,93 @@
+// The rules in NOTES.md, stated for any Builder, whatever batches it was given.
+import ./builder { Builder }
+import ./coincidence { Trigger }
+import ./grouper { triggered_windows }
+import ./joining { are_in_start_order, joined }
+import ./timeline { Pulse, Span, is_in_time_order, pulses_during }
+
+pub proof fn no_pulse_is_in_two_events(run: Builder, first: Size, second: Size) {
+  require run.is_finished(), first < second < run.emitted().size
+  claim every pulse in run.emitted()[first].pulses { not run.emitted()[second].pulses.has(pulse) }
+
+  windows_are_in_order(run.trigger(), run.merged(), run.merged())
+  joining.joined_spans_are_apart(windows_of(run))
+  prove joined(windows_of(run))[first].end < joined(windows_of(run))[second].start
+}
+
+pub proof fn each_event_has_enough_neighbors(run: Builder, index: Size) {
+  require run.is_finished(), index < run.emitted().size
+
+  spec event = run.emitted()[index]
+  claim any opener in event.pulses { run.trigger().has_enough_sensors(opener, event.pulses) }
+
+  trigger = run.trigger()
+  joining.each_span_starts_with_a_window(windows_of(run))
+  prove event.span == joined(windows_of(run))[index]
+  prove any opener in run.merged() {
+    trigger.has_enough_sensors(opener, run.merged())
+      and is_inside(trigger.window(opener), event.span)
+  }
+
+  if run.merged().first_where(
+    pulse => trigger.has_enough_sensors(pulse, run.merged())
+      and is_inside(trigger.window(pulse), event.span)
+  ) is some(opener) {
+    narrowing(trigger.window(opener), event.span, run.merged())
+    prove event.pulses.has(opener) and trigger.has_enough_sensors(opener, event.pulses)
+  }
+}
+
+pub proof fn no_flash_is_lost_or_cut(run: Builder, opener: Pulse) {
+  require run.is_finished(), run.received.has(opener)
+  require run.trigger().has_enough_sensors(opener, run.merged())
+  claim any event in run.emitted() {
+    every pulse in run.received {
+      if opener.time <= pulse.time <= opener.time + run.trigger().window_ns {
+        event.pulses.has(pulse)
+      }
+    }
+  }
+
+  window = run.trigger().window(opener)
+  windows_are_in_order(run.trigger(), run.merged(), run.merged())
+  joining.each_window_is_in_a_span(windows_of(run))
+  prove windows_of(run).has(window)
+  prove any event in run.emitted() { is_inside(window, event.span) }
+}
+
+pub proof fn windows_wait_for_every_active_stream(run: Builder) {
+  claim every span in run.closed_spans() {
+    every stream in run.streams() {
+      if stream is :reached(time) { span.end < time }
+    }
+  }
+}
+
+pub proof fn batching_never_changes_events(a: Builder, b: Builder) {
+  require a.is_finished(), b.is_finished(), a.trigger() == b.trigger()
+  require is_permutation(a.received, b.received)
+  claim a.emitted() == b.emitted()
+
+  permutation_sorted(a.merged(), b.merged(), (x, y) => x < y)
+  prove a.emitted().map(event => event.span) == b.emitted().map(event => event.span)
+  prove a.emitted().size == b.emitted().size
+  prove every i, event in a.emitted() { event.span == b.emitted()[i].span }
+}
+
+spec fn windows_of(run: Builder) -> [Span] {
+  triggered_windows(run.trigger(), run.merged(), run.merged())
+}
+
+spec fn is_inside(inner: Span, outer: Span) -> Bool {
+  outer.start <= inner.start and inner.end <= outer.end
+}
+
+proof fn windows_are_in_order(trigger: Trigger, openers: [Pulse], pulses: [Pulse]) {
+  require is_in_time_order(openers)
+  claim are_in_start_order(triggered_windows(trigger, openers, pulses))
+}
+
+proof fn narrowing(inner: Span, outer: Span, pulses: [Pulse]) {
+  require is_inside(inner, outer)
+  claim pulses_during(inner, pulses_during(outer, pulses)) == pulses_during(inner, pulses)
+}
