@@ -1,13 +1,30 @@
 // The older trigger, which is the C code in legacy/. The glue in legacy.c answers this port.
+import ./coincidence { Trigger }
+import ./detector { Sensor }
+import ./grouper { Event }
 import ./merger { Batch }
-import ./readout { Calibration, RawBatch, Ticks }
+import ./readout { Calibration, RawBatch, RawPulse, Ticks }
 import ./timeline { Pulse, Time }
 
 pub data BeforeRun { ticks: Ticks }
+pub data UnknownSensor { sensor: Sensor }
+
+// The older event builder. It knows nothing of streams' progress. It holds each pulse until it has
+// seen one that's more than `hold_ns` newer, and drops any that arrives later than that.
+pub foreign type OldBuilder
 
 pub port Legacy {
   correct(clock: Calibration, readings: [Ticks]) readonly -> List<Time> fails BeforeRun
     guarded claim if succeeds { result.size == readings.size }
+
+  OldBuilder.open(trigger: Trigger, hold_ns: Time, clocks: [Calibration]) -> OldBuilder
+    require clocks.size == trigger.detector.sensor_count()
+
+  OldBuilder.add(edit self, sensor: Sensor, pulses: [RawPulse]) -> List<Event>
+    fails BeforeRun | UnknownSensor
+
+  OldBuilder.dropped_pulses(self) readonly -> Size
+  OldBuilder.finish(take self) -> List<Event>
 }
 
 // The replacement keeps the older trigger's clock correction. This takes one call for a batch.

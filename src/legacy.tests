@@ -1,5 +1,6 @@
 // These tests call the real C code.
-import ./readout { Drift, RawPulse }
+import ./detector { Detector }
+import ./readout { Drift }
 
 test "a batch's pulses and progress are corrected for offset and drift" {
   clock = Calibration { zero: 1000, drift_ppb: 500 }
@@ -28,4 +29,48 @@ test "the slowest clock's last tick fits in a Time" {
 
 test "a reading from before the run is refused" {
   expect Legacy.correct(Calibration { zero: 9, drift_ppb: 0 }, [9, 8]) fails BeforeRun { ticks: 8 }
+}
+
+// Two neighbors within 4 ticks trigger it, and it holds pulses for 40 ticks.
+fn old_builder() -> OldBuilder {
+  trigger = Trigger { detector: Detector { width: 1, levels: 10 }, window_ns: 100, min_sensors: 2 }
+  OldBuilder.open(trigger, 1000, List.filled(10, Calibration { zero: 1, drift_ppb: 0 }))
+}
+
+// Sends one pulse, and returns the times of the pulses in each event that comes out.
+fn OldBuilder.send(edit self, sensor: Sensor, elapsed_ticks: Int) -> List<List<Time>> {
+  events = @add(sensor, [RawPulse { ticks: 1 + elapsed_ticks, id: 0 }])
+  events.map(event => event.pulses.map(pulse => pulse.time))
+}
+
+test "the old builder keeps a pulse that's as late as its hold" {
+  var builder = old_builder()
+  for (sensor, ticks) in [(0, 12), (9, 50), (1, 10)] {
+    expect builder.send(sensor, ticks).is_empty()
+  }
+
+  expect builder.send(9, 99) == [[250, 300]]
+  expect builder.dropped_pulses() == 0
+}
+
+test "the old builder drops a pulse that's any later, and loses its event" {
+  var builder = old_builder()
+  for (sensor, ticks) in [(0, 12), (9, 51), (1, 10)] {
+    expect builder.send(sensor, ticks).is_empty()
+  }
+
+  expect builder.dropped_pulses() == 1
+  expect builder.finish().is_empty()
+}
+
+test "the old builder's last event comes out when the run ends" {
+  var builder = old_builder()
+  for sensor in 0..2 { expect builder.send(sensor, 0).is_empty() }
+  expect builder.finish().map(event => event.pulses.size) == [2]
+}
+
+test "the old builder refuses an unknown sensor, and a reading from before the run" {
+  var builder = old_builder()
+  expect builder.send(10, 0) fails UnknownSensor { sensor: 10 }
+  expect builder.send(0, -1) fails BeforeRun { ticks: 0 }
 }
