@@ -28,6 +28,10 @@ pub fn Detector.place(self, sensor: Sensor) -> Place {
   Place { row: string / @width, column: string % @width, level: sensor % @levels }
 }
 
+pub fn Detector.sensor_at(self, place: Place) -> Sensor {
+  (place.row * @width + place.column) * @levels + place.level
+}
+
 // A sensor counts as one of its own neighbors.
 pub fn Detector.are_neighbors(self, first: Sensor, second: Sensor) -> Bool {
   a = @place(first)

@@ -20,3 +20,7 @@ test "neighbors don't wrap around the end of a string or a row" {
 test "being neighbors is mutual" (detector: Detector, a: u8, b: u8) {
   expect detector.are_neighbors(a, b) == detector.are_neighbors(b, a)
 }
+
+test "a sensor is found at its own place" (detector: Detector, sensor: Sensor) {
+  expect detector.sensor_at(detector.place(sensor)) == sensor
+}
