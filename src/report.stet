@@ -1,0 +1,71 @@
+// Words the comparison for the person who ran it.
+import ./comparison { Finding, Verdict, compare }
+import ./delivery { BatchSizes }
+import ./detector { Detector, Sensor }
+import ./simulation { Run }
+import ./timeline { Pulse, Span }
+import ./trial { Trial }
+
+pub fn describe_run(run: Run, detector: Detector) -> Text {
+  var late = Set<Text>(), silent = List<Text>()
+  for sensor, source in run.sources {
+    if source.delay_ns > 0 { late.add("{detector.string_of(sensor)}") }
+    if source.silent_at is not none { silent.push(sensor_name(sensor, detector)) }
+  }
+
+  """
+    Simulated {count(run.pulse_count(), "pulse")} on {count(run.sources.size, "sensor")}.
+    Late strings: {listed(late.keys())}
+    Silent sensors: {listed(silent)}
+    """
+}
+
+pub fn describe_trial(trial: Trial, sizes: BatchSizes, detector: Detector) -> Text {
+  findings = compare(trial.new_events, trial.old_events)
+  totals = Verdict.all.map(
+    verdict => "{findings.count(finding => finding.verdict == verdict)} {verdict.name}"
+  )
+  var lines: List<Text> = [
+    "Batches of {sizes}",
+    "  replacement: {count(trial.new_events.size, "event")}",
+    "  old module:  {count(trial.old_events.size, "event")}, {count(trial.dropped_pulses, "late pulse")} dropped",
+    "  {totals.join(", ")}",
+  ]
+  for finding in findings {
+    if finding.verdict is not :same { lines.append(describe_finding(finding, detector)) }
+  }
+
+  lines.join("\n")
+}
+
+fn describe_finding(finding: Finding, detector: Detector) -> List<Text> {
+  event = finding.event
+  var lines: List<Text> = [
+    "  {finding.verdict.name}: {span_name(event.span)}, {count(event.pulses.size, "pulse")}",
+  ]
+  for span in finding.matches { lines.push("    old event {span_name(span)}") }
+  for (label, pulses) in [("missing", finding.missing), ("added", finding.added)] {
+    names = pulses.map(pulse => pulse_name(pulse, event.span, detector))
+    if not names.is_empty() { lines.push("    {label} {listed(names)}") }
+  }
+
+  lines
+}
+
+// As in 3:17+250, which is string 3, level 17, 250 ns after the event's start.
+fn pulse_name(pulse: Pulse, event: Span, detector: Detector) -> Text {
+  offset = pulse.time - event.start
+  "{sensor_name(pulse.sensor, detector)}{if offset < 0 { "" } else { "+" }}{offset}"
+}
+
+fn sensor_name(sensor: Sensor, detector: Detector) -> Text {
+  "{detector.string_of(sensor)}:{detector.place(sensor).level}"
+}
+
+fn span_name(span: Span) -> Text { "{span.start.with_commas()} to {span.end.with_commas()} ns" }
+
+fn count(number: Int, noun: Str) -> Text { number.with_noun(noun, "{noun}s") }
+
+fn listed(names: [Text]) -> Text {
+  if names.is_empty() { "none" } else { names.join(" ") }
+}

@@ -1,0 +1,33 @@
+import ./grouper { Event }
+
+fn event_of(pulses: [Pulse]) -> Event {
+  Event { span: Span { start: pulses[0].time, end: pulses[pulses.size - 1].time + 10 }, pulses }
+}
+
+test "each kind of difference is listed, and events that are the same are only counted" {
+  p = List.filled_by(10, id => Pulse { time: 500 * id, sensor: id, id })
+  outcome = Trial {
+    new_events: [p[0..1], p[1..2], p[2..5], p[6..8]].map(event_of),
+    old_events: [p[0..1], p[2..3], p[4..5], p[5..7], p[8..10]].map(event_of),
+    dropped_pulses: 3,
+  }
+
+  expect describe_trial(outcome, BatchSizes { low: 1, high: 4 }, Detector { width: 2, levels: 3 })
+    == """
+      Batches of 1-4
+        replacement: 4 events
+        old module:  5 events, 3 late pulses dropped
+        1 same, 1 lost, 1 split, 1 changed, 1 extra
+        lost: 500 to 510 ns, 1 pulse
+          missing 0:1+0
+        split: 1,000 to 2,010 ns, 3 pulses
+          old event 1,000 to 1,010 ns
+          old event 2,000 to 2,010 ns
+          missing 1:0+500
+        changed: 3,000 to 3,510 ns, 2 pulses
+          old event 2,500 to 3,010 ns
+          missing 2:1+500
+          added 1:2-500
+        extra: 4,000 to 4,510 ns, 2 pulses
+      """
+}
