@@ -38,11 +38,28 @@ pub spec fn Batch.follows(self, streams: [Progress]) -> Bool {
     and every pulse in @pulses { time <= pulse.time }
 }
 
+// A stream's horizon when it was last looked at. It may have moved on since.
+type Sighting { horizon: Horizon, sensor: Size }
+
+spec fn are_sightings_of(sightings: [Sighting], streams: [Progress]) -> Bool {
+  is_heap(sightings, (a, b) => a.horizon < b.horizon)
+    and every sighting in sightings {
+      sighting.sensor < streams.size and sighting.horizon <= streams[sighting.sensor].horizon()
+    }
+    and every sensor, _ in streams { is_sighted(sensor, sightings) }
+}
+
+spec fn is_sighted(sensor: Int, sightings: [Sighting]) -> Bool {
+  any sighting in sightings { sighting.sensor == sensor }
+}
+
 pub type Merger {
   pub readonly streams: List<Progress>,
   pub readonly horizon: Horizon,  // Every pulse from before this time has been released.
   waiting: Heap<Pulse>,
+  sightings: Heap<Sighting>,
 }
+  claim are_sightings_of(@sightings.items(), @streams)
   claim is_slowest(@horizon, @streams)
   claim is_heap(@waiting.items(), (a, b) => a < b)
   claim every pulse in @waiting.items() { @horizon <= pulse.time }
@@ -55,7 +72,9 @@ pub fn Merger.new(sensor_count: Size) -> Merger {
   claim every stream in result.streams { stream == :reached(0) }
 
   streams = List.filled(sensor_count, Progress.reached(0))
-  Merger { horizon: slowest(streams), streams, waiting: Heap() }
+  var sightings = first_sightings(streams)
+  horizon = slowest(streams, edit sightings)
+  Merger { streams, horizon, waiting: Heap(), sightings }
 }
 
 // Returns the pulses that every active stream has now passed.
@@ -80,9 +99,7 @@ pub fn Merger.add(edit self, batch: Batch) -> List<Pulse> {
 
   hold(edit @waiting, batch.pulses)
   @streams[batch.sensor] = batch.progress
-
-  // Only the slowest stream can move the horizon.
-  if promised == @horizon { @horizon = slowest(@streams) }
+  @horizon = slowest(@streams, edit @sightings)
   release(edit @waiting, @horizon)
 }
 
@@ -103,17 +120,36 @@ pub spec fn is_sorted_between(pulses: [Pulse], from: Int, until: Int) -> Bool {
     and every pulse in pulses { from <= pulse.time < until }
 }
 
-fn slowest(streams: [Progress]) -> Horizon {
-  claim is_slowest(result, streams)
+fn first_sightings(streams: [Progress]) -> Heap<Sighting> {
+  claim are_sightings_of(result.items(), streams)
 
-  var horizon: Horizon = end_of_time
-  for at, stream in streams {
-    invariant is_slowest(horizon, streams[..at])
+  var sightings = Heap<Sighting>()
+  for sensor in 0..streams.size {
+    invariant are_sightings_of(sightings.items(), streams[..sensor])
 
-    horizon = min(horizon, stream.horizon())
+    sightings.push(Sighting { horizon: 0, sensor }, (a, b) => a.horizon < b.horizon)
   }
 
-  horizon
+  sightings
+}
+
+// Streams only move forward, so once the earliest sighting is up to date, no stream is behind it.
+// That takes at most one update for each batch received, and not a look at every stream.
+fn slowest(streams: [Progress], edit sightings: Heap<Sighting>) -> Horizon {
+  proved require are_sightings_of(sightings.items(), streams)
+  claim are_sightings_of(sightings.items(), streams)
+  claim is_slowest(result, streams)
+
+  while sightings.peek() is some(earliest) {
+    invariant are_sightings_of(sightings.items(), streams)
+
+    current = Sighting { ..earliest, horizon: streams[earliest.sensor].horizon() }
+    proof heap_root_is_minimum(sightings.items(), (a, b) => a.horizon < b.horizon)
+    if current == earliest { return current.horizon }
+    sightings.replace_first(current, (a, b) => a.horizon < b.horizon)
+  }
+
+  end_of_time
 }
 
 fn hold(edit waiting: Heap<Pulse>, pulses: [Pulse]) {
