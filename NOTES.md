@@ -18,3 +18,15 @@
 5. A silent stream holds nothing up.
 6. Changing the batch sizes, or the order in which streams arrive, never changes the replacement's
    events.
+
+## Other rules
+- A window includes both of its ends, so two windows that share one nanosecond are joined.
+- A stream that has only reached a window's end hasn't passed it, since it may still send a tie.
+- An event's pulses are ordered by time, then sensor, then id.
+- A silent sensor stays silent for the rest of the run.
+- A batch comes from one sensor, and its size counts pulses and heartbeats. A sensor has a heartbeat
+  every millisecond. With a range such as `--batch 1-16`, each batch's size is random.
+- A hub reports a dead sensor after 20 ms, and sends its unfinished batch with the report.
+- Events are matched by the pulses that they share. Two with the same members count as the same,
+  even if their starts or ends differ.
+- The same options always give the same output, and one trial doesn't affect another.

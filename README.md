@@ -1,3 +1,85 @@
 # Flashes in the Ice
 
-Replaces the event builder of an older C detector trigger, and compares the two on simulated pulses.
+Buried sensors at the South Pole see bursts of light, and a trigger groups their pulses into events.
+This command sends the same simulated pulses, in varied batches, to an older trigger in C and to a
+replacement for its event builder. It lists the events that the old one lost, split or gave different
+members.
+
+## Running it
+
+Build it with `stet build`, which needs a C compiler. That writes tmp/main, and the folder
+tmp/main.foreign, which has to stay beside it. `tmp/main --help` lists the options.
+
+    $ tmp/main --seed 38 --duration 50ms --batch 1 --batch 6
+    Simulated 7,971 pulses on 320 sensors.
+    Late strings: 4 8 9
+    Silent sensors: 3:1 11:3 11:14 13:19
+
+    Batches of 1
+      replacement: 6 events
+      old module:  6 events, 0 late pulses dropped
+      6 same, 0 lost, 0 split, 0 changed, 0 extra
+
+    Batches of 6
+      replacement: 6 events
+      old module:  6 events, 399 late pulses dropped
+      3 same, 1 lost, 1 split, 1 changed, 0 extra
+      changed: 22,552,753 to 22,553,555 ns, 15 pulses
+        old event 22,552,878 to 22,553,555 ns
+        missing 4:13+0 4:14+8
+      lost: 24,825,666 to 24,825,966 ns, 3 pulses
+        missing 9:9+0 5:7+64 5:8+141
+      split: 38,934,612 to 38,936,182 ns, 28 pulses
+        old event 38,934,612 to 38,935,784 ns
+        old event 38,935,804 to 38,936,182 ns
+        missing 9:14+1060 9:14+1185
+
+`4:14+8` is a pulse on string 4, level 14, 8 ns after the event's start. An *extra* event is one that
+only the old module built. Add `--hold 1s`, and the two agree. The exit code is 0 whether or not they
+do, and 2 for a wrong option.
+
+One second of a full-size detector (`--width 9 --levels 60 --duration 1s --batch 1`, 2.4 million
+pulses) takes about half a minute, mostly in calls to the sandboxed C code, and 140 MB. Each pulse is
+compared with all the others in its window, so windows of milliseconds are slow.
+
+## What an event is
+
+Each pulse opens a window, which triggers if enough distinct neighbors of that pulse's sensor have a
+pulse in it. Neighbors are at most one string away in the grid, diagonals included, and at most two
+levels up or down. A sensor counts as its own neighbor. Triggered windows that overlap are joined
+into one event, which holds every pulse from that time.
+
+Both builders follow that rule, and both use the C module's clock correction. They differ in when
+they close a window:
+
+- **The old module** (legacy/) holds pulses for a fixed time, and drops those that arrive later.
+  A larger batch takes longer to fill, so batch sizes change its events.
+- **The replacement** (src/builder.stet) waits until every stream has passed the window's end, or
+  has been reported silent.
+
+## What's proved
+
+These hold for the replacement, whatever batches it's given. src/guarantees.stet states the first
+five, and src/builder.stet the last.
+
+- No pulse belongs to two events.
+- Every event has pulses from enough distinct neighboring sensors within one window.
+- Every window with enough of them is in an event, with all its pulses.
+- A window closes only after every active stream has passed its end. No stream is active once the
+  run has ended.
+- Two runs that accept the same pulses end with the same events, whatever their batch sizes and
+  order of arrival.
+- A batch is refused exactly when its sensor is unknown or already silent, or it goes back before
+  the time that its stream had reached. A refused batch changes nothing.
+
+## What's only tested or checked at run time
+
+- Which sensors are neighbors is only tested, and the proofs rely on it.
+- That an event comes out as soon as no window could join it, with no wait for a silent stream, is
+  tested against a plain model. The proofs don't show that a call finishes or never panics.
+- All of the C code is only tested: clock correction against exact arithmetic, and the old builder
+  against the replacement, which it has to match when it drops nothing.
+- The simulation, the passing of batches to both builders, the comparison and the report are only
+  tested.
+- Every run of the command checks that all its trials gave the replacement the same events, and that
+  neither builder used a pulse twice. It panics otherwise.
