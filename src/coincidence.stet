@@ -37,11 +37,6 @@ fn count_distinct(sensors: [Sensor]) -> Size {
     invariant distinct.size == SpecSet.of(sensors[..at]).size()
     invariant every other: Sensor { distinct.has(other) == sensors[..at].has(other) }
 
-    prove SpecSet.of(sensors[..at + 1]).size()
-        == SpecSet.of(sensors[..at]).with_key(sensor).size() by {
-      unfold SpecSet.of(sensors[..at + 1])
-    }
-
     distinct.push_unique(sensor)
   }
 

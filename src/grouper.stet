@@ -101,10 +101,8 @@ fn Grouper.close_windows(edit self, horizon: Horizon) {
   spec closed = triggered_windows(@trigger, closed_openers(@trigger, @seen, @horizon), @seen)
   proof recent_pulses_decide_new_windows(@trigger, @seen, @recent_since, @horizon, horizon)
   for at, window in windows {
+    // Joining only onto the open spans gives the same result as joining the whole run's windows.
     invariant @emitted.map(event => event.span) + @open_spans == joined(closed + windows[..at])
-    invariant every span in @open_spans {
-      @recent_since <= span.start and span.end < min(horizon, after_every_window)
-    }
 
     proof emitted_spans_stay(
       @emitted.map(event => event.span),
@@ -149,11 +147,7 @@ fn Grouper.take_events(edit self) -> List<Event> {
 
 fn Grouper.forget_old_pulses(edit self) {
   var needed_since = @horizon - @trigger.window_ns
-  for span in @open_spans {
-    invariant @recent_since <= needed_since
-
-    needed_since = min(needed_since, span.start)
-  }
+  for span in @open_spans { needed_since = min(needed_since, span.start) }
 
   @recent.remove_range(0, @recent.partition_point(pulse => pulse.time < needed_since))
   prove @recent == pulses_since(needed_since, old @recent)

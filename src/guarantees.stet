@@ -11,6 +11,8 @@ pub proof fn no_pulse_is_in_two_events(run: Builder, first: Size, second: Size) 
 
   windows_are_in_order(run.trigger(), run.merged(), run.merged())
   joining.joined_spans_are_apart(windows_of(run))
+
+  // An event's pulses lie within its span, and the two spans share no instant.
   prove joined(windows_of(run))[first].end < joined(windows_of(run))[second].start
 }
 
@@ -23,17 +25,12 @@ pub proof fn each_event_has_enough_neighbors(run: Builder, index: Size) {
   trigger = run.trigger()
   joining.each_span_starts_with_a_window(windows_of(run))
   prove event.span == joined(windows_of(run))[index]
-  prove any opener in run.merged() {
-    trigger.has_enough_sensors(opener, run.merged())
-      and is_inside(trigger.window(opener), event.span)
-  }
 
   if run.merged().first_where(
     pulse => trigger.has_enough_sensors(pulse, run.merged())
       and is_inside(trigger.window(pulse), event.span)
   ) is some(opener) {
     narrowing(trigger.window(opener), event.span, run.merged())
-    prove event.pulses.has(opener) and trigger.has_enough_sensors(opener, event.pulses)
   }
 }
 
@@ -70,8 +67,6 @@ pub proof fn batching_never_changes_events(a: Builder, b: Builder) {
 
   permutation_sorted(a.merged(), b.merged(), (x, y) => x < y)
   prove a.emitted().map(event => event.span) == b.emitted().map(event => event.span)
-  prove a.emitted().size == b.emitted().size
-  prove every i, event in a.emitted() { event.span == b.emitted()[i].span }
 }
 
 spec fn windows_of(run: Builder) -> [Span] {

@@ -125,8 +125,6 @@ fn first_sightings(streams: [Progress]) -> Heap<Sighting> {
 
   var sightings = Heap<Sighting>()
   for sensor in 0..streams.size {
-    invariant are_sightings_of(sightings.items(), streams[..sensor])
-
     sightings.push(Sighting { horizon: 0, sensor }, (a, b) => a.horizon < b.horizon)
   }
 
@@ -141,10 +139,7 @@ fn slowest(streams: [Progress], edit sightings: Heap<Sighting>) -> Horizon {
   claim is_slowest(result, streams)
 
   while sightings.peek() is some(earliest) {
-    invariant are_sightings_of(sightings.items(), streams)
-
     current = Sighting { ..earliest, horizon: streams[earliest.sensor].horizon() }
-    proof heap_root_is_minimum(sightings.items(), (a, b) => a.horizon < b.horizon)
     if current == earliest { return current.horizon }
     sightings.replace_first(current, (a, b) => a.horizon < b.horizon)
   }
@@ -158,7 +153,6 @@ fn hold(edit waiting: Heap<Pulse>, pulses: [Pulse]) {
   claim is_permutation(waiting.items(), (old waiting).items() + pulses)
 
   for at, pulse in pulses {
-    invariant is_heap(waiting.items(), (a, b) => a < b)
     invariant is_permutation(waiting.items(), (old waiting).items() + pulses[..at])
 
     waiting.push(pulse, (a, b) => a < b)
@@ -175,8 +169,6 @@ fn release(edit waiting: Heap<Pulse>, horizon: Horizon) -> List<Pulse> {
   var released = List<Pulse>()
   while waiting.peek() is some(next) and next.time < horizon {
     invariant is_heap(waiting.items(), (a, b) => a < b)
-    invariant is_permutation(released + waiting.items(), (old waiting).items())
-    invariant is_sorted_between(released, 0, horizon)
     invariant every early in released {
       every late in waiting.items() { not (late < early) }
     }

@@ -36,13 +36,6 @@ proof fn later_pulses_change_no_closed_window(
     == triggered_windows(trigger, closed_openers(trigger, seen, horizon), seen)
 
   openers = closed_openers(trigger, seen, horizon)
-  prove closed_openers(trigger, seen + later, horizon) == openers
-  prove every opener in openers {
-    pulses_during(trigger.window(opener), seen + later)
-      == pulses_during(trigger.window(opener), seen)
-  } by {
-    later_pulses_are_outside(trigger.window(opener), seen, later)
-  }
 
   only_pulses_in_windows_count(trigger, openers, seen + later, seen)
 }
@@ -65,11 +58,6 @@ proof fn recent_pulses_decide_new_windows(
   openers = pulses_during(opened, seen)
   older_pulses_are_outside(opened, seen, since)
   openers_close_in_order(trigger, seen, from, until)
-  prove every opener in openers {
-    pulses_during(trigger.window(opener), recent) == pulses_during(trigger.window(opener), seen)
-  } by {
-    older_pulses_are_outside(trigger.window(opener), seen, since)
-  }
 
   only_pulses_in_windows_count(trigger, openers, recent, seen)
 }
