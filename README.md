@@ -74,7 +74,8 @@ five, and src/builder.stet the last.
 
 ## What's only tested or checked at run time
 
-- Which sensors are neighbors is only tested, and the proofs rely on it.
+- Which sensors are neighbors, and where a window starts and ends, are only tested. The proofs rely
+  on both.
 - That an event comes out as soon as no window could join it, with no wait for a silent stream, is
   tested against a plain model. The proofs don't show that a call finishes or never panics.
 - All of the C code is only tested: clock correction against exact arithmetic, and the old builder
