@@ -12,7 +12,8 @@
 
 ## Rules that must always hold
 1. No pulse belongs to two events.
-2. Every event has pulses from enough distinct neighboring sensors within one window.
+2. Every event has pulses from enough distinct neighboring sensors within one window. One stream
+   never counts as several sensors.
 3. No flash is lost or cut: a window with enough neighbors is in one event, with all its pulses.
 4. A window closes only after every active stream has passed its end.
 5. A silent stream holds nothing up.

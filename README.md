@@ -69,8 +69,8 @@ five, and src/builder.stet the last.
   run has ended.
 - Two runs that accept the same pulses end with the same events, whatever their batch sizes and
   order of arrival.
-- A batch is refused exactly when its sensor is unknown or already silent, or it goes back before
-  the time that its stream had reached. A refused batch changes nothing.
+- A batch is refused exactly when its sensor is unknown or already silent, it holds another sensor's
+  pulse, or it goes back before the time that its stream had reached. A refused batch changes nothing.
 
 ## What's only tested or checked at run time
 

@@ -52,6 +52,9 @@ pub fn Builder.add(edit self, batch: Batch) -> List<Event> {
   claim if succeeds { @received == old @received + batch.pulses }
   claim if succeeds { @emitted() == (old self).emitted() + result }
 
+  // One stream can't count as several sensors.
+  claim every pulse in @received { pulse.sensor == batch.sensor or (old @received).has(pulse) }
+
   pulses = @merging.add(batch)
   @received = proof_only(@received + batch.pulses)
   @grouping.advance(pulses, @merging.horizon)

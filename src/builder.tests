@@ -93,6 +93,14 @@ test "a flash waits for a distant stream until that falls silent" {
   expect builder.finish().is_empty()
 }
 
+test "one stream can't trigger a window by passing as several sensors" {
+  var builder = Builder(one_string(5, 2))
+  other = each(1, sensor_count)
+  pulses = each([0, other], [other, 0]).map(sensor => Pulse { time: 10, sensor, id: sensor })
+  expect builder.add(Batch { sensor: 0, pulses, progress: :silent }) fails :wrong_sensor
+  expect builder.finish().is_empty()
+}
+
 test "the longest window can open at the latest time" {
   latest = (1 << 53) - 1
   var builder = Builder(Trigger { ..one_string(0, 1), window_ns: latest })

@@ -10,7 +10,7 @@ pub type Progress =
 // One delivery from a sensor, and how far its stream has come after it.
 pub data Batch { sensor: Sensor, pulses: List<Pulse>, progress: Progress }
 
-pub type Refusal = unknown_sensor | already_silent | went_backward
+pub type Refusal = unknown_sensor | already_silent | wrong_sensor | went_backward
 
 // This is later than the end of any window, with room to spare.
 pub const end_of_time = 1 << 60
@@ -30,12 +30,13 @@ pub spec fn is_slowest(horizon: Int, streams: [Progress]) -> Bool {
     and (horizon == end_of_time or any stream in streams { horizon == stream.horizon() })
 }
 
-// A batch has to come from an active stream, and keep that stream's earlier promise.
+// A batch has to come from an active stream, hold only that sensor's pulses, and keep that stream's
+// earlier promise.
 pub spec fn Batch.follows(self, streams: [Progress]) -> Bool {
   @sensor < streams.size
     and streams[@sensor] is :reached(time)
     and time <= @progress.horizon()
-    and every pulse in @pulses { time <= pulse.time }
+    and every pulse in @pulses { pulse.sensor == @sensor and time <= pulse.time }
 }
 
 // A stream's horizon when it was last looked at. It may have moved on since.
@@ -93,6 +94,7 @@ pub fn Merger.add(edit self, batch: Batch) -> List<Pulse> {
 
   before = @streams.get(batch.sensor) else fail Refusal.unknown_sensor
   :reached(promised) = before else fail Refusal.already_silent
+  if batch.pulses.any(pulse => pulse.sensor != batch.sensor) { fail Refusal.wrong_sensor }
   if batch.progress.horizon() < promised or batch.pulses.any(pulse => pulse.time < promised) {
     fail Refusal.went_backward
   }
