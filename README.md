@@ -59,14 +59,16 @@ they close a window:
 
 ## What's proved
 
-These hold for the replacement, whatever batches it's given. src/guarantees.stet states the first
-five, and src/builder.stet the last.
+These hold for the replacement, whatever batches it's given. src/guarantees.stet states all but the
+last, which is in src/builder.stet.
 
 - No pulse belongs to two events.
 - Every event has pulses from enough distinct neighboring sensors within one window.
 - Every window with enough of them is in an event, with all its pulses.
 - A window closes only after every active stream has passed its end. No stream is active once the
   run has ended.
+- A silent stream holds nothing up. An event comes out with the very batch that leaves every active
+  stream more than one window past the event's end. Once all are silent, every event is out.
 - Two runs that accept the same pulses end with the same events, whatever their batch sizes and
   order of arrival.
 - A batch is refused exactly when its sensor is unknown or already silent, it holds another sensor's
@@ -76,8 +78,7 @@ five, and src/builder.stet the last.
 
 - Which sensors are neighbors, and where a window starts and ends, are only tested. The proofs rely
   on both.
-- That an event comes out as soon as no window could join it, with no wait for a silent stream, is
-  tested against a plain model. The proofs don't show that a call finishes or never panics.
+- The proofs don't show that a call finishes or never panics.
 - All of the C code is only tested: clock correction against exact arithmetic, and the old builder
   against the replacement, which it has to match when it drops nothing.
 - The simulation, the passing of batches to both builders, the comparison and the report are only

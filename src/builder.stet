@@ -1,7 +1,9 @@
 // The replacement event builder. Batches of pulses with corrected times go in, and events come out.
+part proofs/builder
+
 import ./coincidence { Trigger }
 import ./grouper { Event, Grouper, are_events_of }
-import ./merger { Batch, Merger, Progress, is_sorted_between }
+import ./merger { Batch, Merger, Progress, end_of_time, is_sorted_between }
 import ./timeline { Pulse, Span }
 
 pub type Builder {
@@ -9,9 +11,12 @@ pub type Builder {
   grouping: Grouper,
   pub readonly received: ProofOnly<List<Pulse>> = proof_only([]),
 }
-  claim @grouping.horizon == @merging.horizon
+  claim @grouping.horizon == @merging.horizon and @grouping.is_up_to_date()
   claim is_sorted_between(@grouping.seen, 0, @merging.horizon)
   claim is_permutation(@grouping.seen + @merging.held(), @received)
+  claim if @merging.horizon == end_of_time {
+    are_events_of(@grouping.emitted, @grouping.trigger, @grouping.seen)
+  }
 
 pub spec fn Builder.trigger(self) -> Trigger { @grouping.trigger }
 pub spec fn Builder.streams(self) -> [Progress] { @merging.streams }
@@ -28,6 +33,13 @@ pub spec fn Builder.is_finished(self) -> Bool {
   is_permutation(@merged(), @received)
     and @merged().sorted((a, b) => a < b)
     and are_events_of(@emitted(), @trigger(), @merged())
+}
+
+// Silent streams don't count, so this is true of any time once they're all silent.
+pub spec fn Builder.active_streams_have_passed(self, time: Int) -> Bool {
+  every stream in @streams() {
+    if stream is :reached(reached) { time < reached }
+  }
 }
 
 // Every sensor's stream starts out active.
@@ -62,7 +74,7 @@ pub fn Builder.add(edit self, batch: Batch) -> List<Event> {
 
 // Ends the run, and returns the remaining events.
 pub fn Builder.finish(edit self) -> List<Event> {
-  claim @is_finished()
+  claim @is_finished() and every stream in @streams() { stream is :silent }
   claim @trigger() == (old self).trigger() and @received == old @received
   claim @emitted() == (old self).emitted() + result
 

@@ -2,7 +2,7 @@
 part proofs/grouper
 
 import ./coincidence { Trigger }
-import ./joining { joined, with_window }
+import ./joining { are_apart, are_in_start_order, joined, with_window }
 import ./merger { Horizon, end_of_time }
 import ./timeline { Pulse, Span, is_in_time_order, pulses_during }
 
@@ -46,9 +46,14 @@ pub type Grouper {
     @recent_since <= span.start and span.end < min(@horizon, after_every_window)
   }
 
+// No span is kept open after the last window that could join it has closed.
+pub spec fn Grouper.is_up_to_date(self) -> Bool {
+  every span in @open_spans { @horizon <= span.end + @trigger.window_ns }
+}
+
 pub fn Grouper.new(trigger: Trigger) -> Grouper {
   claim result.trigger == trigger and result.horizon == 0
-  claim result.seen.size == 0 and result.emitted.size == 0
+  claim result.seen.size == 0 and result.emitted.size == 0 and result.is_up_to_date()
 
   Grouper { trigger, recent_since: -trigger.window_ns }
 }
@@ -60,6 +65,7 @@ pub fn Grouper.advance(edit self, pulses: [Pulse], horizon: Horizon) -> List<Eve
   proved require is_in_time_order(@seen + pulses)
   claim @trigger == old @trigger and @horizon == horizon
   claim @seen == old @seen + pulses and @emitted == old @emitted + result
+  claim @is_up_to_date()
   claim if horizon == end_of_time { are_events_of(@emitted, @trigger, @seen) }
 
   @receive(pulses)
@@ -129,8 +135,10 @@ fn find_triggered(trigger: Trigger, openers: [Pulse], pulses: [Pulse]) -> List<S
 // A span is finished once a window that opens at its very end would have closed.
 fn Grouper.take_events(edit self) -> List<Event> {
   claim @emitted == old @emitted + result
+  claim @is_up_to_date()
   claim if @horizon == end_of_time { @open_spans.size == 0 }
 
+  proof open_spans_are_apart(self)
   finished =
     @open_spans.find_where(span => span.end + @trigger.window_ns >= @horizon) else @open_spans.size
   prove every span in @open_spans {

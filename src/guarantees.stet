@@ -1,8 +1,7 @@
 // The rules in NOTES.md, stated for any Builder, whatever batches it was given.
 import ./builder { Builder }
-import ./coincidence { Trigger }
-import ./grouper { triggered_windows }
-import ./joining { are_in_start_order, joined }
+import ./grouper { Event, triggered_windows, windows_are_in_order }
+import ./joining { joined }
 import ./timeline { Pulse, Span, is_in_time_order, pulses_during }
 
 pub proof fn no_pulse_is_in_two_events(run: Builder, first: Size, second: Size) {
@@ -60,6 +59,36 @@ pub proof fn windows_wait_for_every_active_stream(run: Builder) {
   }
 }
 
+// `run` is partway through a run, and `whole` is how that ends, once the active streams have sent
+// the `later` pulses. Each event is out exactly when those streams have passed the last window that
+// could join it. So it never waits for a silent stream, or for the end of the run.
+pub proof fn events_wait_only_for_active_streams(
+  run: Builder,
+  later: [Pulse],
+  whole: Builder,
+  event: Event,
+) {
+  require whole.is_finished(), whole.trigger() == run.trigger(), whole.emitted().has(event)
+  require is_permutation(whole.received, run.received + later)
+  require every pulse in later {
+    run.streams().get(pulse.sensor) is some(:reached(time)) and time <= pulse.time
+  }
+
+  spec is_due = every stream in run.streams() {
+    if stream is :reached(time) { event.span.end + run.trigger().window_ns < time }
+  }
+
+  claim run.emitted().has(event) == is_due
+
+  if is_due { builder.passed_events_are_out(run, later, whole, event) }
+}
+
+// This holds with no call of `finish`.
+pub proof fn nothing_waits_once_every_stream_is_silent(run: Builder) {
+  require every stream in run.streams() { stream is :silent }
+  claim run.is_finished()
+}
+
 pub proof fn batching_never_changes_events(a: Builder, b: Builder) {
   require a.is_finished(), b.is_finished(), a.trigger() == b.trigger()
   require is_permutation(a.received, b.received)
@@ -75,11 +104,6 @@ spec fn windows_of(run: Builder) -> [Span] {
 
 spec fn is_inside(inner: Span, outer: Span) -> Bool {
   outer.start <= inner.start and inner.end <= outer.end
-}
-
-proof fn windows_are_in_order(trigger: Trigger, openers: [Pulse], pulses: [Pulse]) {
-  require is_in_time_order(openers)
-  claim are_in_start_order(triggered_windows(trigger, openers, pulses))
 }
 
 proof fn narrowing(inner: Span, outer: Span, pulses: [Pulse]) {

@@ -71,3 +71,14 @@ pub proof fn spans_have_no_gaps(windows: [Span], time: Int) {
 
   if windows.size > 0 { spans_have_no_gaps(windows[..windows.size - 1], time) }
 }
+
+pub proof fn later_windows_make_no_earlier_span(windows: [Span], later: [Span], span: Span) {
+  require every window in later { span.end < window.end }
+  claim if joined(windows + later).has(span) { joined(windows).has(span) }
+
+  if later.last() is some(last) {
+    rest = later[..later.size - 1]
+    later_windows_make_no_earlier_span(windows, rest, span)
+    prove joined(windows + later) == with_window(joined(windows + rest), last)
+  }
+}

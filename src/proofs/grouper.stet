@@ -83,3 +83,51 @@ proof fn forgetting_twice(pulses: [Pulse], first: Int, second: Int) {
   require first <= second
   claim pulses_since(second, pulses_since(first, pulses)) == pulses_since(second, pulses)
 }
+
+pub proof fn windows_are_in_order(trigger: Trigger, openers: [Pulse], pulses: [Pulse]) {
+  require is_in_time_order(openers)
+  claim are_in_start_order(triggered_windows(trigger, openers, pulses))
+}
+
+proof fn open_spans_are_apart(grouping: Grouper) {
+  claim are_apart(grouping.open_spans)
+
+  openers = closed_openers(grouping.trigger, grouping.seen, grouping.horizon)
+  windows_are_in_order(grouping.trigger, openers, grouping.seen)
+  joining.joined_spans_are_apart(triggered_windows(grouping.trigger, openers, grouping.seen))
+  spans = grouping.emitted.map(event => event.span) + grouping.open_spans
+  prove every at, span in grouping.open_spans { span == spans[grouping.emitted.size + at] }
+}
+
+// An event of the whole run is out once the horizon is more than a window past its end.
+pub proof fn passed_events_are_out(grouping: Grouper, later: [Pulse], event: Event) {
+  spec trigger = grouping.trigger
+  spec pulses = grouping.seen + later
+
+  require grouping.is_up_to_date(), every pulse in later { grouping.horizon <= pulse.time }
+  require joined(triggered_windows(trigger, pulses, pulses)).has(event.span)
+  require is_in_time_order(pulses), event.pulses == pulses_during(event.span, pulses)
+  require event.span.end + trigger.window_ns < grouping.horizon
+
+  claim grouping.emitted.has(event)
+
+  horizon = grouping.horizon
+  closed = triggered_windows(trigger, closed_openers(trigger, pulses, horizon), pulses)
+  open = triggered_windows(trigger, pulses_since(horizon - trigger.window_ns, pulses), pulses)
+  closed_openers_come_first(trigger, pulses, horizon)
+  prove triggered_windows(trigger, pulses, pulses) == closed + open
+  joining.later_windows_make_no_earlier_span(closed, open, event.span)
+  later_pulses_change_no_closed_window(trigger, grouping.seen, later, horizon)
+  later_pulses_are_outside(event.span, grouping.seen, later)
+  prove grouping.emitted.map(other => other.span).has(event.span)
+}
+
+proof fn closed_openers_come_first(trigger: Trigger, pulses: [Pulse], horizon: Int) {
+  require is_in_time_order(pulses)
+  claim pulses
+    == closed_openers(trigger, pulses, horizon) + pulses_since(horizon - trigger.window_ns, pulses)
+
+  if pulses.size > 0 {
+    closed_openers_come_first(trigger, pulses[..pulses.size - 1], horizon)
+  }
+}

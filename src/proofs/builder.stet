@@ -1,0 +1,35 @@
+// Why the pulses that a Builder has yet to merge can't hold up an earlier event.
+part of builder
+
+pub proof fn passed_events_are_out(run: Builder, later: [Pulse], whole: Builder, event: Event) {
+  require whole.is_finished(), whole.trigger() == run.trigger(), whole.emitted().has(event)
+  require is_permutation(whole.received, run.received + later)
+  require every pulse in later { not run.active_streams_have_passed(pulse.time) }
+  require run.active_streams_have_passed(event.span.end + run.trigger().window_ns)
+  claim run.emitted().has(event)
+
+  horizon = run.merging.horizon
+  prove every pulse in later { horizon <= pulse.time }
+  unmerged = run.merging.held() + later
+  prove is_permutation(whole.merged(), run.merged() + unmerged)
+  merged_pulses_come_first(whole.merged(), run.merged(), unmerged, horizon)
+  grouper.passed_events_are_out(
+    run.grouping,
+    whole.merged().filter(pulse => horizon <= pulse.time),
+    event,
+  )
+}
+
+proof fn merged_pulses_come_first(whole: [Pulse], merged: [Pulse], rest: [Pulse], horizon: Int) {
+  require whole.sorted((a, b) => a < b), is_permutation(whole, merged + rest)
+  require is_sorted_between(merged, 0, horizon), every pulse in rest { horizon <= pulse.time }
+
+  spec sorted_rest = whole.filter(pulse => horizon <= pulse.time)
+  claim whole == merged + sorted_rest
+
+  permutation_filter(whole, merged + rest, pulse => horizon <= pulse.time)
+  prove (merged + rest).filter(pulse => horizon <= pulse.time) == rest
+  prove is_permutation(merged + rest, merged + sorted_rest)
+  permutation_transitive(whole, merged + rest, merged + sorted_rest)
+  permutation_sorted(whole, merged + sorted_rest, (a, b) => a < b)
+}
