@@ -74,6 +74,10 @@ last, which is in src/builder.stet.
 - A batch is refused exactly when its sensor is unknown or already silent, it holds another sensor's
   pulse, or it goes back before the time that its stream had reached. A refused batch changes nothing.
 
+src/trial.stet carries these rules to the events that a trial returns for the replacement. They are
+exactly those of a finished builder, which had the trial's trigger and got every delivered pulse once,
+under its own sensor and id.
+
 ## What's only tested or checked at run time
 
 - Which sensors are neighbors, and where a window starts and ends, are only tested. The proofs rely
@@ -81,7 +85,7 @@ last, which is in src/builder.stet.
 - The proofs don't show that a call finishes or never panics.
 - All of the C code is only tested: clock correction against exact arithmetic, and the old builder
   against the replacement, which it has to match when it drops nothing.
-- The simulation, the passing of batches to both builders, the comparison and the report are only
+- The simulation, its delivery of batches, the passing of those to the old module, the comparison and the report are only
   tested.
 - Every run of the command checks that all its trials gave the replacement the same events, and that
   neither builder used a pulse twice. It panics otherwise.

@@ -29,6 +29,14 @@ pub port Legacy {
 
 // The replacement keeps the older trigger's clock correction. This takes one call for a batch.
 pub fn correct_batch(clock: Calibration, batch: RawBatch) -> Batch {
+  // Only the times come from the C code, so it can't lose a pulse, add one or silence a stream.
+  claim if succeeds {
+    result.sensor == batch.sensor
+      and result.pulses.map(pulse => (pulse.sensor, pulse.id))
+        == batch.pulses.map(pulse => (batch.sensor, pulse.id))
+      and (result.progress is :silent) == (batch.reached is none)
+  }
+
   var readings = batch.pulses.map(pulse => pulse.ticks)
   if batch.reached is some(ticks) { readings.push(ticks) }
   times = Legacy.correct(clock, readings)
