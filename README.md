@@ -84,7 +84,8 @@ under its own sensor and id.
   on both.
 - The proofs don't show that a call finishes or never panics.
 - All of the C code is only tested: clock correction against exact arithmetic, and the old builder
-  against the replacement, which it has to match when it drops nothing.
+  against a plain model (src/model.tests) of which pulses it drops, which events it builds from the
+  rest, and when. It also has to match the replacement when it drops nothing.
 - The simulation, its delivery of batches, the passing of those to the old module, the comparison and the report are only
   tested.
 - Every run of the command checks that all its trials gave the replacement the same events, and that

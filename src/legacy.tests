@@ -1,5 +1,7 @@
 // These tests call the real C code.
+import random { Rng }
 import ./detector { Detector }
+import ./model
 import ./readout { Drift }
 
 test "a batch's pulses and progress are corrected for offset and drift" {
@@ -73,4 +75,64 @@ test "the old builder refuses an unknown sensor, and a reading from before the r
   var builder = old_builder()
   expect builder.send(10, 0) fails UnknownSensor { sensor: 10 }
   expect builder.send(0, -1) fails BeforeRun { ticks: 0 }
+}
+
+// A whole number of ticks, or a nanosecond more or less, so that pulses land on each side of an
+// edge.
+fn near_a_tick(max_ticks: Int, edit rng: Rng) -> Time {
+  max(25 * rng.between(0, max_ticks) + rng.between(-1, 1), 0)
+}
+
+// Time moves on, but any pulse may be up to 20 ticks late, even within its batch.
+fn unruly_batches(clocks: [Calibration], edit rng: Rng) -> List<(Sensor, List<RawPulse>)> {
+  var batches = List<(Sensor, List<RawPulse>)>(), now = 0
+  for number in 0..rng.below(80) {
+    now += rng.below(if rng.chance(0.1) { 30 } else { 3 })
+    sensor = rng.below(clocks.size)
+    pulses = List.filled_by(rng.below(4), at => RawPulse {
+      ticks: clocks[sensor].zero + rng.between(max(now - 20, 0), now),
+      id: 4 * number + 3 - at,
+    })
+
+    batches.push((sensor, pulses))
+  }
+
+  batches
+}
+
+test "the old builder builds the events of the pulses that it keeps, each once its hold is over" (
+  seed: u64,
+) {
+  var rng = random.new(seed)
+  detector = Detector { width: rng.between(1, 3), levels: rng.between(1, 6) }
+  trigger = Trigger {
+    detector,
+    window_ns: near_a_tick(6, edit rng),
+    min_sensors: rng.between(1, 4),
+  }
+
+  hold_ns = near_a_tick(20, edit rng)
+
+  // A fast clock's times are a few nanoseconds short of a tick.
+  clocks = List.filled_by(detector.sensor_count(), _ => Calibration {
+    zero: rng.below(1000),
+    drift_ppb: if rng.chance(0.3) { -1_000_000 } else { 0 },
+  })
+
+  sent = unruly_batches(clocks, edit rng)
+  batches = sent.map(
+    ((sensor, pulses)) => pulses.map(pulse => model.corrected(clocks[sensor], sensor, pulse))
+  )
+  kept = model.kept_pulses(batches, hold_ns)
+  expected = model.events(trigger, kept)
+
+  var builder = OldBuilder.open(trigger, hold_ns, clocks), events = List<Event>(), newest = 0
+  for at, (sensor, pulses) in sent {
+    events.append(builder.add(sensor, pulses))
+    for pulse in batches[at] { newest = max(newest, pulse.time) }
+    expect events == expected.filter(event => event.span.end + trigger.window_ns + hold_ns < newest)
+  }
+
+  expect builder.dropped_pulses() == batches.sum(batch => batch.size) - kept.size
+  expect events + builder.finish() == expected
 }

@@ -1,6 +1,9 @@
 // These tests call the real C code.
+import ./comparison { Verdict, compare }
 import ./detector { Detector }
 import ./ice { Ice }
+import ./model
+import ./readout { RawPulse }
 import ./simulation { Faults }
 
 const small = Detector { width: 3, levels: 4 }
@@ -53,4 +56,73 @@ test "batch sizes change the old module's events, and not the replacement's" {
   expect larger.new_events == single.new_events
   expect single.old_events == single.new_events
   expect larger.old_events != single.old_events
+}
+
+// The replacement's events are worked out from what the sensors saw, with no batches at all. The
+// old module's depend on the order of arrival, so they use the real delivery.
+pub fn model_trial(
+  run: Run,
+  trigger: Trigger,
+  hold_ns: Time,
+  sizes: BatchSizes,
+  take rng: Rng,
+) -> Trial {
+  seen = run.sources.flat_map(source => source.pulses.map(pulse => {
+    raw = RawPulse { ticks: source.ticks_at(pulse.time), id: pulse.id }
+    model.corrected(source.clock, pulse.sensor, raw)
+  }))
+
+  var batches = List<List<Pulse>>()
+  deliver(run, sizes, edit rng, batch => {
+    clock = run.sources[batch.sensor].clock
+    batches.push(batch.pulses.map(pulse => model.corrected(clock, batch.sensor, pulse)))
+  })
+
+  kept = model.kept_pulses(batches, hold_ns)
+  Trial {
+    new_events: model.events(trigger, seen),
+    old_events: model.events(trigger, kept),
+    dropped_pulses: seen.size - kept.size,
+  }
+}
+
+// Runs a trial whose hold is often too short for its late strings, and compares it with the model.
+fn checked_lossy_trial(seed: u64) -> Trial {
+  var rng = random.new(seed)
+  setup = if rng.chance(0.5) { crowded } else { bright }
+  run = Run(setup, Faults { ..faults, delay_ns: rng.below(setup.duration_ns) }, edit rng)
+  trigger = Trigger {
+    detector: small,
+    window_ns: 25 * rng.between(0, 12),
+    min_sensors: rng.between(1, 5),
+  }
+
+  hold_ns = rng.below(setup.duration_ns / 2)
+  sizes = BatchSizes { low: 1, high: rng.between(1, 5) }
+
+  expected = model_trial(run, trigger, hold_ns, sizes, rng)
+  trial = run_trial(run, trigger, hold_ns, sizes, edit rng)
+  expect trial.new_events == expected.new_events
+  expect trial.old_events == expected.old_events
+  expect trial.dropped_pulses == expected.dropped_pulses
+  trial
+}
+
+test "both builders match the model when the old one drops pulses" (seed: u64) {
+  trial = checked_lossy_trial(seed)
+
+  // Dropping pulses can shrink or split an event, but it can't make one up, or join two.
+  for part in trial.old_events {
+    expect trial.new_events.any(whole => part.pulses.all(pulse => whole.pulses.has(pulse)))
+  }
+}
+
+test "the trials that are compared with the model do lose, split and change events" {
+  var verdicts = Set<Verdict>()
+  for seed in 0..10 {
+    trial = checked_lossy_trial(u64(seed))
+    verdicts.extend(compare(trial.new_events, trial.old_events).map(finding => finding.verdict))
+  }
+
+  expect verdicts == Set.of([Verdict.same, :lost, :split, :changed])
 }

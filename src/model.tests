@@ -1,0 +1,56 @@
+// Slow, plain versions of the rules in README.md. They call none of the code that they check.
+import ./coincidence { Trigger }
+import ./detector { Detector }
+import ./grouper { Event }
+import ./readout { Calibration, RawPulse }
+import ./timeline { Pulse, Span }
+
+pub fn corrected(clock: Calibration, sensor: Int, pulse: RawPulse) -> Pulse {
+  time = i128(pulse.ticks - clock.zero) * 25 * (1_000_000_000 + clock.drift_ppb) / 1_000_000_000
+  Pulse { time: Int(time), sensor, id: pulse.id }
+}
+
+fn are_neighbors(detector: Detector, a: Int, b: Int) -> Bool {
+  Detector { width, levels } = detector
+  rows = a / (width * levels) - b / (width * levels)
+  columns = a / levels % width - b / levels % width
+  rows.abs() <= 1 and columns.abs() <= 1 and (a % levels - b % levels).abs() <= 2
+}
+
+// The events of a whole run, whose pulses may be in any order.
+pub fn events(trigger: Trigger, pulses: [Pulse]) -> List<Event> {
+  window = trigger.window_ns
+  starts = pulses
+    .filter(opener => {
+      lit = pulses.filter(
+        pulse => 0 <= pulse.time - opener.time <= window
+          and are_neighbors(trigger.detector, opener.sensor, pulse.sensor)
+      )
+      Set.of(lit.map(pulse => pulse.sensor)).size >= trigger.min_sensors
+    })
+    .map(opener => opener.time)
+
+  var spans = List<Span>()
+  for start in starts.sorted() {
+    if spans.all(span => span.end < start) { spans.push(Span { start, end: start }) }
+    spans[spans.size - 1].end = start + window
+  }
+
+  spans.map(span => Event {
+    span,
+    pulses: pulses
+      .filter(pulse => span.start <= pulse.time <= span.end)
+      .sorted_by(pulse => (pulse.time, pulse.sensor, pulse.id)),
+  })
+}
+
+// The old module keeps a pulse unless an earlier batch had one that's more than the hold newer.
+pub fn kept_pulses(batches: [List<Pulse>], hold_ns: Int) -> List<Pulse> {
+  var kept = List<Pulse>(), newest = 0
+  for batch in batches {
+    kept.append(batch.filter(pulse => newest - pulse.time <= hold_ns))
+    for pulse in batch { newest = max(newest, pulse.time) }
+  }
+
+  kept
+}
