@@ -78,6 +78,11 @@ src/trial.stet carries these rules to the events that a trial returns for the re
 exactly those of a finished builder, which had the trial's trigger and got every delivered pulse once,
 under its own sensor and id.
 
+src/comparison.stet proves the comparison, for any two lists of events. Each of the replacement's
+events gets one finding, with the right verdict, old events, missing pulses and added pulses. The extra
+events are exactly those that share no pulse with any of them. An event is only called the same if an
+old one has exactly its members.
+
 ## What's only tested or checked at run time
 
 - Which sensors are neighbors, and where a window starts and ends, are only tested. The proofs rely
@@ -86,7 +91,7 @@ under its own sensor and id.
 - All of the C code is only tested: clock correction against exact arithmetic, and the old builder
   against a plain model (src/model.tests) of which pulses it drops, which events it builds from the
   rest, and when. It also has to match the replacement when it drops nothing.
-- The simulation, its delivery of batches, the passing of those to the old module, the comparison and the report are only
+- The simulation, its delivery of batches, the passing of those to the old module and the report are only
   tested.
 - Every run of the command checks that all its trials gave the replacement the same events, and that
   neither builder used a pulse twice. It panics otherwise.
