@@ -1,3 +1,5 @@
+import random
+import ./comparison { random_events }
 import ./grouper { Event }
 
 fn event_of(pulses: [Pulse]) -> Event {
@@ -30,4 +32,36 @@ test "each kind of difference is listed, and events that are the same are only c
           added 1:2-500
         extra: 4,000 to 4,510 ns, 2 pulses
       """
+}
+
+fn model_span(span: Span) -> Text { "{span.start.with_commas()} to {span.end.with_commas()} ns" }
+
+// For a detector with three levels.
+fn model_pulse_line(label: Str, pulses: [Pulse], start: Int) -> Text {
+  if pulses.is_empty() { return "" }
+  names = pulses.map(pulse => " {pulse.sensor / 3}:{pulse.sensor % 3}+{pulse.time - start}")
+  "\n    {label}{names.join("").replace("+-", "-")}"
+}
+
+test "every difference is listed in full, and the totals count them" (seed: u64) {
+  var rng = random.new(seed)
+  (new_events, old_events) = random_events(edit rng)
+
+  var counts = [0; 5], listing = ""
+  for Finding { verdict, event, matches, missing, added } in compare(new_events, old_events) {
+    counts[Int(verdict)] += 1
+    if verdict is :same { continue }
+
+    size = event.pulses.size.with_noun("pulse", "pulses")
+    listing.add("\n  {verdict.name}: {model_span(event.span)}, {size}")
+    for span in matches { listing.add("\n    old event {model_span(span)}") }
+    listing.add(model_pulse_line("missing", missing, event.span.start))
+    listing.add(model_pulse_line("added", added, event.span.start))
+  }
+
+  [same, lost, split, changed, extra] = counts
+  outcome = Trial { new_events, old_events, dropped_pulses: 0 }
+  text = describe_trial(outcome, BatchSizes { low: 1, high: 1 }, Detector { width: 2, levels: 3 })
+  expect text.lines()[3..].join("\n")
+    == "  {same} same, {lost} lost, {split} split, {changed} changed, {extra} extra{listing}"
 }
