@@ -83,6 +83,9 @@ events gets one finding, with the right verdict, old events, missing pulses and 
 events are exactly those that share no pulse with any of them. An event is only called the same if an
 old one has exactly its members.
 
+src/main.stet proves that each option, once parsed, is passed unchanged to the simulation or the
+trial, and that there's one trial for each `--batch`, in order.
+
 ## What's only tested or checked at run time
 
 - Which sensors are neighbors, and where a window starts and ends, are only tested. The proofs rely

@@ -41,6 +41,28 @@ Options is cli.Cli { batches as "--batch SIZES" }
 fn nanoseconds(period: Period) -> Time { period.micros() * 1000 }
 
 fn compare_builders(options: Options) {
+  // Each option reaches the simulation or the builders just as it was given.
+  claim before random.new(seed) { seed == options.seed }
+  claim before Run.new(ice, trouble, _) {
+    ice.detector == Detector { width: options.width, levels: options.levels }
+      and ice.duration_ns == options.duration.micros() * 1000
+      and ice.noise_hz == options.noise_hz
+      and ice.flash_hz == options.flash_hz
+      and trouble.late_strings == options.late_strings
+      and trouble.delay_ns == options.delay.micros() * 1000
+      and trouble.silent_sensors == options.silent_sensors
+  }
+
+  claim before run_trial(_, rule, hold_ns, _, _) {
+    rule.detector == Detector { width: options.width, levels: options.levels }
+      and rule.window_ns == options.window_ns
+      and rule.min_sensors == options.min_sensors
+      and hold_ns == options.hold.micros() * 1000
+  }
+
+  claim before run_trial(_, _, _, sizes, _) { options.batches.get(run_trial.calls.size) == sizes }
+  claim run_trial.calls.size == options.batches.size
+
   detector = Detector { width: options.width, levels: options.levels }
   trigger = Trigger { detector, window_ns: options.window_ns, min_sensors: options.min_sensors }
   setup = Ice {

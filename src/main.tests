@@ -1,5 +1,6 @@
 // These tests run the real main, with the real C code.
 import system { FakeEnv, FakeLog, FakeStdout }
+import ./trial { model_trial }
 
 with Env = FakeEnv.new(), Log = FakeLog.new(), Stdout, Console = FakeStdout.new()
 
@@ -68,4 +69,38 @@ test "an option that's out of range is refused by name" {
   )
   expect run_with("{option} {value}") == 2
   expect Stdout.out.is_empty() and Log.lines.any(line => line.contains(option))
+}
+
+// Each number is drawn from both sides of its default, but a run has only a few hundred pulses.
+test "the command prints what the model gives for the same options" (case: u64) {
+  var draw = random.new(case)
+  detector = Detector { width: draw.between(1, 5), levels: draw.between(1, 24) }
+  sensors = detector.sensor_count()
+  duration_us = draw.between(1, if sensors < 30 { 150_000 } else { 15_000 })
+  noise_hz = draw.below(100_000_000 / duration_us / sensors + 1)
+  flash_hz = draw.below(30_000_000 / duration_us)
+  late_strings = draw.between(0, detector.string_count())
+  silent_sensors = draw.between(0, sensors / 3)
+  (delay_us, hold_us) = (draw.below(2 * duration_us), draw.below(duration_us))
+  window_ns = draw.below(Int(10).pow(draw.between(2, 6)))
+  min_sensors = draw.between(1, 6)
+  sizes = BatchSizes { low: draw.between(1, 3), high: draw.between(3, 20) }
+  seed = draw.between(-1_000_000, 1_000_000)
+
+  expect run_with(
+    [
+      "--seed {seed} --duration {duration_us}us --width {detector.width} --levels {detector.levels}",
+      "--noise-hz {noise_hz} --flash-hz {flash_hz} --silent-sensors {silent_sensors}",
+      "--late-strings {late_strings} --delay {delay_us}us --hold {hold_us}us",
+      "--window-ns {window_ns} --min-sensors {min_sensors} --batch {sizes.low}-{sizes.high}",
+    ].join(" ")
+  ) == 0
+
+  var rng = random.new(seed)
+  setup = Ice { detector, duration_ns: 1000 * duration_us, noise_hz, flash_hz }
+  run = Run(setup, Faults { late_strings, delay_ns: 1000 * delay_us, silent_sensors }, edit rng)
+  trigger = Trigger { detector, window_ns, min_sensors }
+  outcome = model_trial(run, trigger, 1000 * hold_us, sizes, rng)
+  expect Stdout.out
+    == "{report.describe_run(run, detector)}\n\n{report.describe_trial(outcome, sizes, detector)}\n"
 }
