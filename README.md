@@ -97,4 +97,5 @@ trial, and that there's one trial for each `--batch`, in order.
 - The simulation, its delivery of batches, the passing of those to the old module and the report are only
   tested.
 - Every run of the command checks that all its trials gave the replacement the same events, and that
-  neither builder used a pulse twice. It panics otherwise.
+  neither builder used a pulse twice. It panics otherwise. Tests set off both checks, by faking
+  wrong answers from the C code.

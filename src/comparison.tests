@@ -1,4 +1,5 @@
 import random { Rng }
+import ./panics { panic_message }
 import ./timeline { Time }
 
 // A pulse's id is its time.
@@ -96,4 +97,14 @@ test "events with the same members are the same even if their ends differ" {
   events = events_of([[1, 2]])
   longer = Event { ..events[0], span: Span { start: 1, end: 9 } }
   expect compare(events, [longer]).map(finding => finding.verdict) == [:same]
+}
+
+test "it panics if either builder used a pulse twice" {
+  // The repeat may be in the next event, a later one or the same one, and unknown to the other
+  // builder.
+  faulty = events_of(each([[1, 2], [2, 3]], [[1, 2], [3, 4], [1, 5]], [[1, 2, 2]], [[8], [8]]))
+  sound = events_of(each([[1, 2]], []))
+  (new_events, old_events) = each((faulty, sound), (sound, faulty), (faulty, faulty))
+  expect panic_message(() => { _ = compare(new_events, old_events) })
+    == "a pulse was put in events twice"
 }

@@ -1,5 +1,7 @@
 // These tests run the real main, with the real C code.
 import system { FakeEnv, FakeLog, FakeStdout }
+import ./legacy { Legacy, OldBuilder }
+import ./panics { panic_message }
 import ./trial { model_trial }
 
 with Env = FakeEnv.new(), Log = FakeLog.new(), Stdout, Console = FakeStdout.new()
@@ -103,4 +105,28 @@ test "the command prints what the model gives for the same options" (case: u64) 
   outcome = model_trial(run, trigger, 1000 * hold_us, sizes, rng)
   expect Stdout.out
     == "{report.describe_run(run, detector)}\n\n{report.describe_trial(outcome, sizes, detector)}\n"
+}
+
+// One sensor's pulses make one event. They fit in one batch, so a trial corrects them in one call.
+const one_event = "--width 1 --levels 1 --late-strings 0 --silent-sensors 0 --min-sensors 1"
+  + " --duration 10ms --window-ns 10000000"
+
+test "the command panics if one trial's events differ by a nanosecond in one pulse" {
+  expect run_with("{one_event} --batch 1000 --batch 2000 --batch 3000") == 0
+  times = try Legacy.correct.calls[0].result
+  var shifted = copy times
+  shifted[1] += 1
+
+  // The event keeps its span and its members' ids.
+  faulty_trial = each(0..3)
+  for _ in 0..faulty_trial { Legacy.correct.answer_next(times) }
+  Legacy.correct.answer_next(shifted)
+  expect panic_message(() => { _ = main() }) == "batch sizes changed the replacement's events"
+}
+
+test "the command panics if the old module uses a pulse twice" {
+  expect run_with("{one_event} --batch 1000") == 0
+  events = try OldBuilder.finish.calls[0].result
+  OldBuilder.finish.answer_next(events + events)
+  expect panic_message(() => { _ = main() }) == "a pulse was put in events twice"
 }
