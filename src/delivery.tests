@@ -1,5 +1,6 @@
 import ./detector { Detector }
 import ./ice { Ice }
+import ./readout { Calibration }
 import ./simulation { Faults }
 
 const noisy = Ice {
@@ -52,6 +53,45 @@ test "a dark sensor's five heartbeats fill two batches of two, and a last one" {
     edit rng,
   )
   expect batches_of(run, 2, 2, edit rng).count(batch => batch.sensor == 0) == 3
+}
+
+// With these clocks, a batch's `reached` is the tick of the run in which it left.
+fn with_true_clocks(take run: Run) -> Run {
+  for edit source in run.sources { source.clock = Calibration { zero: 0, drift_ppb: 0 } }
+  run
+}
+
+test "a batch arrives after its string's delay, and a report of silence 20 ms later still" (
+  seed: u64,
+) {
+  var rng = random.new(seed)
+  delay_ticks = rng.between(1, 1_200_000)  // up to 30 ms
+  faults = Faults { late_strings: 2, delay_ns: 25 * delay_ticks, silent_sensors: 2 }
+  run = with_true_clocks(Run(Ice { ..noisy, duration_ns: 50_000_000 }, faults, edit rng))
+  arrivals = batches_of(run, 1, 3, edit rng).map(batch => {
+    source = run.sources[batch.sensor]
+    sent = batch.reached else source.ticks_at(
+      (source.silent_at else panic("only a dead sensor is reported")) + 20_000_000
+    )
+    sent + if source.delay_ns > 0 { delay_ticks } else { 0 }
+  })
+
+  expect arrivals.is_sorted()
+}
+
+test "a dark sensor's batches take a millisecond for each reading, and have every size in the range" {
+  var rng = random.new(1)
+  faults = Faults { late_strings: 0, delay_ns: 0, silent_sensors: 0 }
+  run = with_true_clocks(
+    Run(Ice { ..noisy, duration_ns: 200_000_000, noise_hz: 0 }, faults, edit rng)
+  )
+  sent = batches_of(run, 2, 5, edit rng)
+    .filter(batch => batch.sensor == 0)
+    .filter_map(batch => batch.reached)
+
+  // The last batch is cut short by the end of the run.
+  gaps_ns = List.filled_by(sent.size - 2, at => 25 * (sent[at + 1] - sent[at]))
+  expect Set.of(gaps_ns) == Set.of([2_000_000, 3_000_000, 4_000_000, 5_000_000])
 }
 
 test "batch sizes are a number or a range" {
