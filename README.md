@@ -74,7 +74,11 @@ last, which is in src/builder.stet.
 - A batch is refused exactly when its sensor is unknown or already silent, it holds another sensor's
   pulse, or it goes back before the time that its stream had reached. A refused batch changes nothing.
 
-src/trial.stet carries these rules to the events that a trial returns for the replacement. They are
+Those rules rely on two definitions, which have claims of their own. Neighbors are exactly the sensors
+described above (src/detector.stet), and a window starts at its pulse and has the trigger's length
+(src/coincidence.stet).
+
+src/trial.stet carries the rules to the events that a trial returns for the replacement. They are
 exactly those of a finished builder, which had the trial's trigger and got every delivered pulse once,
 under its own sensor and id.
 
@@ -88,8 +92,6 @@ trial, and that there's one trial for each `--batch`, in order.
 
 ## What's only tested or checked at run time
 
-- Which sensors are neighbors, and where a window starts and ends, are only tested. The proofs rely
-  on both.
 - The proofs don't show that a call finishes or never panics.
 - All of the C code is only tested: clock correction against exact arithmetic, and the old builder
   against a plain model (src/model.tests) of which pulses it drops, which events it builds from the

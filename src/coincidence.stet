@@ -8,6 +8,8 @@ pub type SensorCount = Int where 1 <= it <= 1_000_000_000
 pub data Trigger { detector: Detector, window_ns: Time, min_sensors: SensorCount }
 
 pub fn Trigger.window(self, opener: Pulse) -> Span {
+  claim result.start == opener.time and result.end - result.start == @window_ns
+
   Span { start: opener.time, end: opener.time + @window_ns }
 }
 

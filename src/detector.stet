@@ -40,3 +40,25 @@ pub fn Detector.are_neighbors(self, first: Sensor, second: Sensor) -> Bool {
     and (a.column - b.column).abs() <= neighbor_strings
     and (a.level - b.level).abs() <= neighbor_levels
 }
+
+spec fn Detector.contains(self, place: Place) -> Bool {
+  place.row < @width and place.column < @width and place.level < @levels
+}
+
+// The limits are README.md's. However sensors are numbered, nothing wraps around an edge.
+pub proof fn neighbors_are_the_sensors_close_by(detector: Detector, a: Place, b: Place) {
+  require detector.contains(a), detector.contains(b)
+  claim detector.are_neighbors(detector.sensor_at(a), detector.sensor_at(b))
+    == (-1 <= a.row - b.row <= 1
+      and -1 <= a.column - b.column <= 1
+      and -2 <= a.level - b.level <= 2)
+
+  each_place_has_its_own_sensor(detector, a)
+  each_place_has_its_own_sensor(detector, b)
+}
+
+proof fn each_place_has_its_own_sensor(detector: Detector, place: Place) {
+  require detector.contains(place)
+  claim detector.sensor_at(place) < detector.sensor_count()
+  claim detector.place(detector.sensor_at(place)) == place
+}
