@@ -109,7 +109,6 @@ fn find_matches(event: Event, old_events: [Event], old_owners: Map<Size, Size>) 
 
   var indexes = event.pulses.filter_map(pulse => old_owners.get(pulse.id))
   spec found = indexes
-  prove every index in found { index < old_events.size }
   prove every index, other in old_events { found.has(index) == share_a_pulse(event, other) }
 
   indexes.sort()

@@ -76,9 +76,7 @@ pub proof fn later_windows_make_no_earlier_span(windows: [Span], later: [Span], 
   require every window in later { span.end < window.end }
   claim if joined(windows + later).has(span) { joined(windows).has(span) }
 
-  if later.last() is some(last) {
-    rest = later[..later.size - 1]
-    later_windows_make_no_earlier_span(windows, rest, span)
-    prove joined(windows + later) == with_window(joined(windows + rest), last)
+  if later.size > 0 {
+    later_windows_make_no_earlier_span(windows, later[..later.size - 1], span)
   }
 }

@@ -72,9 +72,7 @@ pub fn run_trial(
   dropped_pulses = old_builder.dropped_pulses()
   old_events.append(old_builder.finish())
   new_events.append(new_builder.finish())
-  trial = Trial { new_events, old_events, dropped_pulses, delivered: proof_only(delivered) }
-  prove trial.came_from(new_builder, trigger)
-  trial
+  Trial { new_events, old_events, dropped_pulses, delivered: proof_only(delivered) }
 }
 
 fn record(edit delivered: ProofOnly<List<RawBatch>>, batch: RawBatch) {

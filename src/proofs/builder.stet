@@ -27,8 +27,6 @@ proof fn merged_pulses_come_first(whole: [Pulse], merged: [Pulse], rest: [Pulse]
   spec sorted_rest = whole.filter(pulse => horizon <= pulse.time)
   claim whole == merged + sorted_rest
 
-  permutation_filter(whole, merged + rest, pulse => horizon <= pulse.time)
-  prove (merged + rest).filter(pulse => horizon <= pulse.time) == rest
   prove is_permutation(merged + rest, merged + sorted_rest)
   permutation_transitive(whole, merged + rest, merged + sorted_rest)
   permutation_sorted(whole, merged + sorted_rest, (a, b) => a < b)

@@ -22,7 +22,6 @@ proof fn picking_by_index(events: [Event], indexes: [Size], is_picked: fn(Event)
   if events.last() is some(last) {
     earlier = events[..events.size - 1]
     if is_picked(last) {
-      prove indexes[indexes.size - 1] == earlier.size
       picking_by_index(earlier, indexes[..indexes.size - 1], is_picked)
     } else {
       picking_by_index(earlier, indexes, is_picked)

@@ -95,8 +95,6 @@ proof fn open_spans_are_apart(grouping: Grouper) {
   openers = closed_openers(grouping.trigger, grouping.seen, grouping.horizon)
   windows_are_in_order(grouping.trigger, openers, grouping.seen)
   joining.joined_spans_are_apart(triggered_windows(grouping.trigger, openers, grouping.seen))
-  spans = grouping.emitted.map(event => event.span) + grouping.open_spans
-  prove every at, span in grouping.open_spans { span == spans[grouping.emitted.size + at] }
 }
 
 // An event of the whole run is out once the horizon is more than a window past its end.
@@ -119,7 +117,6 @@ pub proof fn passed_events_are_out(grouping: Grouper, later: [Pulse], event: Eve
   joining.later_windows_make_no_earlier_span(closed, open, event.span)
   later_pulses_change_no_closed_window(trigger, grouping.seen, later, horizon)
   later_pulses_are_outside(event.span, grouping.seen, later)
-  prove grouping.emitted.map(other => other.span).has(event.span)
 }
 
 proof fn closed_openers_come_first(trigger: Trigger, pulses: [Pulse], horizon: Int) {
