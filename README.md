@@ -59,8 +59,8 @@ they close a window:
 
 ## What's proved
 
-These hold for the replacement, whatever batches it's given. src/guarantees.stet states all but the
-last, which is in src/builder.stet.
+These hold for the replacement, whatever batches it's given. They're stated in src/guarantees.stet,
+and on the methods in src/builder.stet.
 
 - No pulse belongs to two events.
 - Every event has pulses from enough distinct neighboring sensors within one window.
@@ -72,20 +72,21 @@ last, which is in src/builder.stet.
 - Two runs that accept the same pulses end with the same events, whatever their batch sizes and
   order of arrival.
 - A batch is refused exactly when its sensor is unknown or already silent, it holds another sensor's
-  pulse, or it goes back before the time that its stream had reached. A refused batch changes nothing.
+  pulse, or it goes back before the time that its stream had reached. A refused batch changes
+  nothing.
 
-Those rules rely on two definitions, which have claims of their own. Neighbors are exactly the sensors
-described above (src/detector.stet), and a window starts at its pulse and has the trigger's length
-(src/coincidence.stet).
+Those rules rely on two definitions, which have claims of their own. Neighbors are exactly the
+sensors described above (src/detector.stet), and a window starts at its pulse and has the trigger's
+length (src/coincidence.stet).
 
 src/trial.stet carries the rules to the events that a trial returns for the replacement. They are
-exactly those of a finished builder, which had the trial's trigger and got every delivered pulse once,
-under its own sensor and id.
+exactly those of a finished builder, which had the trial's trigger and got every delivered pulse
+once, under its own sensor and id.
 
-src/comparison.stet proves the comparison, for any two lists of events. Each of the replacement's
-events gets one finding, with the right verdict, old events, missing pulses and added pulses. The extra
-events are exactly those that share no pulse with any of them. An event is only called the same if an
-old one has exactly its members.
+src/comparison.stet proves the comparison, for any two lists of events that use no pulse twice. Each
+of the replacement's events gets one finding, with the right verdict, old events, missing pulses and
+added pulses. The extra events are exactly those that share no pulse with any of them. An event is
+only called the same if an old one has exactly its members.
 
 src/main.stet proves that each option, once parsed, is passed unchanged to the simulation or the
 trial, and that there's one trial for each `--batch`, in order.
@@ -96,8 +97,11 @@ trial, and that there's one trial for each `--batch`, in order.
 - All of the C code is only tested: clock correction against exact arithmetic, and the old builder
   against a plain model (src/model.tests) of which pulses it drops, which events it builds from the
   rest, and when. It also has to match the replacement when it drops nothing.
-- The simulation, its delivery of batches, the passing of those to the old module and the report are only
-  tested.
+- A trial's proof starts at the batches that were delivered. That they hold every simulated pulse,
+  that each gets the right corrected time, and that the old module gets them too, is tested against
+  that model on drawn runs.
+- The simulation, the timing of batches, the parsing of options and the report's text are only
+  tested. One test runs the whole command on drawn options, and compares it with the model.
 - Every run of the command checks that all its trials gave the replacement the same events, and that
   neither builder used a pulse twice. It panics otherwise. Tests set off both checks, by faking
   wrong answers from the C code.
