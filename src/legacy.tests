@@ -77,20 +77,24 @@ test "the old builder refuses an unknown sensor, and a reading from before the r
   expect builder.send(0, -1) fails BeforeRun { ticks: 0 }
 }
 
-// A whole number of ticks, or a nanosecond more or less, so that pulses land on each side of an
+// A whole number of steps, or a nanosecond more or less, so that pulses land on each side of an
 // edge.
-fn near_a_tick(max_ticks: Int, edit rng: Rng) -> Time {
-  max(25 * rng.between(0, max_ticks) + rng.between(-1, 1), 0)
+fn near_a_step(max_steps: Int, step_ticks: Int, edit rng: Rng) -> Time {
+  max(25 * step_ticks * rng.between(0, max_steps) + rng.between(-1, 1), 0)
 }
 
-// Time moves on, but any pulse may be up to 20 ticks late, even within its batch.
-fn unruly_batches(clocks: [Calibration], edit rng: Rng) -> List<(Sensor, List<RawPulse>)> {
+// Time moves on, but any pulse may be up to 20 steps late, even within its batch.
+fn unruly_batches(
+  clocks: [Calibration],
+  step_ticks: Int,
+  edit rng: Rng,
+) -> List<(Sensor, List<RawPulse>)> {
   var batches = List<(Sensor, List<RawPulse>)>(), now = 0
   for number in 0..rng.below(80) {
     now += rng.below(if rng.chance(0.1) { 30 } else { 3 })
     sensor = rng.below(clocks.size)
     pulses = List.filled_by(rng.below(4), at => RawPulse {
-      ticks: clocks[sensor].zero + rng.between(max(now - 20, 0), now),
+      ticks: clocks[sensor].zero + step_ticks * rng.between(max(now - 20, 0), now),
       id: 4 * number + 3 - at,
     })
 
@@ -100,18 +104,16 @@ fn unruly_batches(clocks: [Calibration], edit rng: Rng) -> List<(Sensor, List<Ra
   batches
 }
 
-test "the old builder builds the events of the pulses that it keeps, each once its hold is over" (
-  seed: u64,
-) {
-  var rng = random.new(seed)
+// Compares it with the model, on pulses that come a whole number of steps into the run.
+fn check_old_builder(step_ticks: Int, take rng: Rng) {
   detector = Detector { width: rng.between(1, 3), levels: rng.between(1, 6) }
   trigger = Trigger {
     detector,
-    window_ns: near_a_tick(6, edit rng),
+    window_ns: near_a_step(6, step_ticks, edit rng),
     min_sensors: rng.between(1, 4),
   }
 
-  hold_ns = near_a_tick(20, edit rng)
+  hold_ns = near_a_step(20, step_ticks, edit rng)
 
   // A fast clock's times are a few nanoseconds short of a tick.
   clocks = List.filled_by(detector.sensor_count(), _ => Calibration {
@@ -119,7 +121,7 @@ test "the old builder builds the events of the pulses that it keeps, each once i
     drift_ppb: if rng.chance(0.3) { -1_000_000 } else { 0 },
   })
 
-  sent = unruly_batches(clocks, edit rng)
+  sent = unruly_batches(clocks, step_ticks, edit rng)
   batches = sent.map(
     ((sensor, pulses)) => pulses.map(pulse => model.corrected(clocks[sensor], sensor, pulse))
   )
@@ -135,4 +137,30 @@ test "the old builder builds the events of the pulses that it keeps, each once i
 
   expect builder.dropped_pulses() == batches.sum(batch => batch.size) - kept.size
   expect events + builder.finish() == expected
+}
+
+test "the old builder builds the events of the pulses that it keeps, each once its hold is over" (
+  seed: u64,
+) {
+  check_old_builder(1, random.new(seed))
+}
+
+test "it does so too when windows, holds and runs last up to days" (seed: u64) {
+  var rng = random.new(seed)
+  step_ticks = Int(10).pow(rng.between(1, 11))
+  check_old_builder(step_ticks, rng)
+}
+
+test "the old builder keeps large sensor numbers and ids whole" {
+  detector = each(Detector { width: 300, levels: 1 }, Detector { width: 9, levels: 1000 })
+  trigger = Trigger { detector, window_ns: 100, min_sensors: 2 }
+  clocks = List.filled(detector.sensor_count(), Calibration { zero: 0, drift_ppb: 0 })
+  pulses = [2, 1].map(back => Pulse { time: 0, sensor: clocks.size - back, id: back << 50 })
+
+  var builder = OldBuilder.open(trigger, 1000, clocks)
+  for pulse in pulses {
+    _ = builder.add(pulse.sensor, [RawPulse { ticks: 0, id: pulse.id }])
+  }
+
+  expect builder.finish().map(event => event.pulses) == [pulses]
 }
