@@ -1,6 +1,8 @@
 import random
 import ./comparison { random_events }
 import ./grouper { Event }
+import ./readout { Calibration }
+import ./simulation { Source }
 
 fn event_of(pulses: [Pulse]) -> Event {
   Event { span: Span { start: pulses[0].time, end: pulses[pulses.size - 1].time + 10 }, pulses }
@@ -64,4 +66,17 @@ test "every difference is listed in full, and the totals count them" (seed: u64)
   text = describe_trial(outcome, BatchSizes { low: 1, high: 1 }, Detector { width: 2, levels: 3 })
   expect text.lines()[3..].join("\n")
     == "  {same} same, {lost} lost, {split} split, {changed} changed, {extra} extra{listing}"
+}
+
+test "the heading names each late string and silent sensor, however slight its fault" {
+  detector = Detector { width: 2, levels: 3 }
+  healthy = Source { clock: Calibration { zero: 0, drift_ppb: 0 }, pulses: [] }
+  var run = Run { sources: List.filled(12, healthy), duration_ns: 1000 }
+  expect describe_run(run, detector).lines()[1..] == ["Late strings: none", "Silent sensors: none"]
+
+  for sensor in [0, 1, 2, 9, 10, 11] { run.sources[sensor].delay_ns = 1 }
+  run.sources[0].silent_at = 0
+  run.sources[5].silent_at = 1000
+  expect describe_run(run, detector).lines()[1..]
+    == ["Late strings: 0 3", "Silent sensors: 0:0 1:2"]
 }
