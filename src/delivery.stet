@@ -35,22 +35,39 @@ type Sender { sensor: Sensor, next_pulse: Size = 0, next_heartbeat: Time }
 
 type InTransit { arrival: Int, batch: RawBatch, is_last: Bool }
 
-pub fn deliver<E>(run: Run, sizes: BatchSizes, edit rng: Rng, receive: fn(RawBatch) fails E) {
+// A run's batches, in order of arrival.
+pub type Delivery {
+  run: read Run,
+  sizes: BatchSizes,
+  rng: Rng,
+  senders: List<Sender>,
+
+  // Each sensor has one batch here at a time, so its batches can't overtake each other.
+  in_transit: Heap<InTransit>,
+}
+
+pub fn Delivery.new(run: Run, sizes: BatchSizes, take rng: Rng) -> Delivery {
   var senders = List.filled_by(run.sources.size, sensor => Sender {
     sensor,
     next_heartbeat: rng.below(heartbeat_ns),
   })
 
-  // Each sensor has one batch here at a time, so its batches can't overtake each other.
   var in_transit = Heap<InTransit>()
   for edit sender in senders {
     in_transit.push(sender.send(run, sizes.draw(edit rng)), arrives_first)
   }
 
-  while in_transit.pop(arrives_first) is some(arrived) {
-    receive(arrived.batch)
-    if arrived.is_last { continue }
-    in_transit.push(senders[arrived.batch.sensor].send(run, sizes.draw(edit rng)), arrives_first)
+  Delivery { run, sizes, rng, senders, in_transit }
+}
+
+pub Delivery is Iterator {
+  fn next(edit self) -> RawBatch? {
+    InTransit { batch, is_last, .. } = try @in_transit.pop(arrives_first)
+    if not is_last {
+      @in_transit.push(@senders[batch.sensor].send(@run, @sizes.draw(edit @rng)), arrives_first)
+    }
+
+    batch
   }
 }
 

@@ -12,10 +12,8 @@ const noisy = Ice {
 
 type SmallSize = Int where 1 <= it <= 12
 
-fn batches_of(run: Run, low: Int, high: Int, edit rng: Rng) -> List<RawBatch> {
-  var batches = List<RawBatch>()
-  deliver(run, BatchSizes { low, high }, edit rng, batch => batches.push(batch))
-  batches
+fn batches_of(run: Run, low: Int, high: Int, rng: Rng) -> List<RawBatch> {
+  Delivery(run, BatchSizes { low, high }, rng).list()
 }
 
 test "every batching delivers each sensor's pulses once, in order" (
@@ -25,7 +23,7 @@ test "every batching delivers each sensor's pulses once, in order" (
 ) {
   var rng = random.new(seed)
   run = Run(noisy, Faults { late_strings: 1, delay_ns: 2_000_000, silent_sensors: 2 }, edit rng)
-  batches = batches_of(run, min(a, b), max(a, b), edit rng)
+  batches = batches_of(run, min(a, b), max(a, b), rng)
   expect batches.all(batch => batch.pulses.size <= max(a, b))
   for sensor, source in run.sources {
     own = batches.filter(batch => batch.sensor == sensor)
@@ -40,9 +38,7 @@ test "every batching delivers each sensor's pulses once, in order" (
 test "a late string's batches arrive after the others" {
   var rng = random.new(1)
   run = Run(noisy, Faults { late_strings: 1, delay_ns: 6_000_000, silent_sensors: 0 }, edit rng)
-  expect batches_of(run, 1, 3, edit rng)
-    .map(batch => run.sources[batch.sensor].delay_ns)
-    .is_sorted()
+  expect batches_of(run, 1, 3, rng).map(batch => run.sources[batch.sensor].delay_ns).is_sorted()
 }
 
 test "a dark sensor's five heartbeats fill two batches of two, and a last one" {
@@ -52,7 +48,7 @@ test "a dark sensor's five heartbeats fill two batches of two, and a last one" {
     Faults { late_strings: 0, delay_ns: 0, silent_sensors: 0 },
     edit rng,
   )
-  expect batches_of(run, 2, 2, edit rng).count(batch => batch.sensor == 0) == 3
+  expect batches_of(run, 2, 2, rng).count(batch => batch.sensor == 0) == 3
 }
 
 // With these clocks, a batch's `reached` is the tick of the run in which it left.
@@ -68,7 +64,7 @@ test "a batch arrives after its string's delay, and a report of silence 20 ms la
   delay_ticks = rng.between(1, 1_200_000)  // up to 30 ms
   faults = Faults { late_strings: 2, delay_ns: 25 * delay_ticks, silent_sensors: 2 }
   run = with_true_clocks(Run(Ice { ..noisy, duration_ns: 50_000_000 }, faults, edit rng))
-  arrivals = batches_of(run, 1, 3, edit rng).map(batch => {
+  arrivals = batches_of(run, 1, 3, rng).map(batch => {
     source = run.sources[batch.sensor]
     sent = batch.reached else source.ticks_at(
       (source.silent_at else panic("only a dead sensor is reported")) + 20_000_000
@@ -85,9 +81,8 @@ test "a dark sensor's batches take a millisecond for each reading, and have ever
   run = with_true_clocks(
     Run(Ice { ..noisy, duration_ns: 200_000_000, noise_hz: 0 }, faults, edit rng)
   )
-  sent = batches_of(run, 2, 5, edit rng)
-    .filter(batch => batch.sensor == 0)
-    .filter_map(batch => batch.reached)
+  sent =
+    batches_of(run, 2, 5, rng).filter(batch => batch.sensor == 0).filter_map(batch => batch.reached)
 
   // The last batch is cut short by the end of the run.
   gaps_ns = List.filled_by(sent.size - 2, at => 25 * (sent[at + 1] - sent[at]))

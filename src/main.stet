@@ -85,8 +85,7 @@ fn compare_builders(options: Options) {
   var earlier_events: List<Event>? = none
   for sizes in options.batches {
     // Each trial starts from the same state, so it repeats whichever others are asked for.
-    var trial_rng = copy rng
-    outcome = run_trial(run, trigger, nanoseconds(options.hold), sizes, edit trial_rng)
+    outcome = run_trial(run, trigger, nanoseconds(options.hold), sizes, rng)
 
     // The proof of this doesn't reach the simulated delivery, or the clock correction in C.
     if earlier_events is some(events) and events != outcome.new_events {

@@ -2,7 +2,7 @@
 import random { Rng }
 import ./builder { Builder }
 import ./coincidence { Trigger }
-import ./delivery { BatchSizes, deliver }
+import ./delivery { BatchSizes, Delivery }
 import ./grouper { Event }
 import ./legacy { OldBuilder, correct_batch }
 import ./readout { RawBatch }
@@ -29,13 +29,7 @@ spec fn are_pulses_of(pulses: [Pulse], batches: [RawBatch]) -> Bool {
     == batches.flat_map(batch => batch.pulses.map(pulse => (batch.sensor, pulse.id)))
 }
 
-pub fn run_trial(
-  run: Run,
-  trigger: Trigger,
-  hold_ns: Time,
-  sizes: BatchSizes,
-  edit rng: Rng,
-) -> Trial {
+pub fn run_trial(run: Run, trigger: Trigger, hold_ns: Time, sizes: BatchSizes, rng: Rng) -> Trial {
   // This means that the rules in guarantees.stet hold of the events that this returns.
   claim any finished: Builder { result.came_from(finished, trigger) }
 
@@ -53,20 +47,22 @@ pub fn run_trial(
   var old_builder = OldBuilder.open(trigger, hold_ns, clocks), old_events = List<Event>()
   var new_builder = Builder(trigger), new_events = List<Event>()
   var delivered: ProofOnly<List<RawBatch>> = proof_only([])
-  deliver(run, sizes, edit rng, batch => {
+  for batch in Delivery(run, sizes, rng) {
     invariant new_builder.trigger() == trigger and new_builder.emitted() == new_events
     invariant are_pulses_of(new_builder.received, delivered)
 
     record(edit delivered, batch)
 
-    // The old module has no use for heartbeats, or for reports of silence.
-    if not batch.pulses.is_empty() {
-      old_events.append(old_builder.add(batch.sensor, batch.pulses))
-    }
+    {
+      // The old module has no use for heartbeats, or for reports of silence.
+      if not batch.pulses.is_empty() {
+        old_events.append(old_builder.add(batch.sensor, batch.pulses))
+      }
 
-    new_events.append(new_builder.add(correct_batch(clocks[batch.sensor], batch)))
-  }) catch _ {
-    panic("the simulation sent a batch that a builder refused")
+      new_events.append(new_builder.add(correct_batch(clocks[batch.sensor], batch)))
+    } catch _ {
+      panic("the simulation sent a batch that a builder refused")
+    }
   }
 
   dropped_pulses = old_builder.dropped_pulses()

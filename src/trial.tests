@@ -26,7 +26,7 @@ test "the builders agree if the old one holds pulses long enough" (
   var rng = random.new(seed)
   run = Run(if is_crowded { crowded } else { bright }, faults, edit rng)
   trigger = Trigger { detector: small, window_ns: 25 * ticks, min_sensors }
-  trial = run_trial(run, trigger, long_hold_ns, BatchSizes { low: 1, high: 5 }, edit rng)
+  trial = run_trial(run, trigger, long_hold_ns, BatchSizes { low: 1, high: 5 }, rng)
   expect trial.dropped_pulses == 0
   expect trial.old_events == trial.new_events
 }
@@ -39,7 +39,7 @@ test "they agree with a hold of two ticks, if no pulse is late" (
   var rng = random.new(seed)
   run = Run(crowded, Faults { ..faults, late_strings: 0 }, edit rng)
   trigger = Trigger { detector: small, window_ns: 25 * ticks, min_sensors }
-  trial = run_trial(run, trigger, 50, BatchSizes { low: 1, high: 1 }, edit rng)
+  trial = run_trial(run, trigger, 50, BatchSizes { low: 1, high: 1 }, rng)
   expect trial.dropped_pulses == 0
   expect trial.old_events == trial.new_events
 }
@@ -50,9 +50,8 @@ test "batch sizes change the old module's events, and not the replacement's" {
   // The run lasts many holds, so that some of the pulses that are dropped belong to events.
   run = Run(Ice { ..bright, duration_ns: 20_000_000 }, faults, edit rng)
   trigger = Trigger { detector: small, window_ns: 200, min_sensors: 2 }
-  single = run_trial(run, trigger, 1_100_000, BatchSizes { low: 1, high: 1 }, edit rng)
-  larger =
-    run_trial(run, trigger, 1_100_000, BatchSizes { low: 4, high: each(4, 9, 1000) }, edit rng)
+  single = run_trial(run, trigger, 1_100_000, BatchSizes { low: 1, high: 1 }, rng)
+  larger = run_trial(run, trigger, 1_100_000, BatchSizes { low: 4, high: each(4, 9, 1000) }, rng)
   expect larger.new_events == single.new_events
   expect single.old_events == single.new_events
   expect larger.old_events != single.old_events
@@ -65,17 +64,16 @@ pub fn model_trial(
   trigger: Trigger,
   hold_ns: Time,
   sizes: BatchSizes,
-  take rng: Rng,
+  rng: Rng,
 ) -> Trial {
   seen = run.sources.flat_map(source => source.pulses.map(pulse => {
     raw = RawPulse { ticks: source.ticks_at(pulse.time), id: pulse.id }
     model.corrected(source.clock, pulse.sensor, raw)
   }))
 
-  var batches = List<List<Pulse>>()
-  deliver(run, sizes, edit rng, batch => {
+  batches = Delivery(run, sizes, rng).map(batch => {
     clock = run.sources[batch.sensor].clock
-    batches.push(batch.pulses.map(pulse => model.corrected(clock, batch.sensor, pulse)))
+    batch.pulses.map(pulse => model.corrected(clock, batch.sensor, pulse))
   })
 
   kept = model.kept_pulses(batches, hold_ns)
@@ -101,7 +99,7 @@ fn checked_lossy_trial(seed: u64) -> Trial {
   sizes = BatchSizes { low: 1, high: rng.between(1, 5) }
 
   expected = model_trial(run, trigger, hold_ns, sizes, rng)
-  trial = run_trial(run, trigger, hold_ns, sizes, edit rng)
+  trial = run_trial(run, trigger, hold_ns, sizes, rng)
   expect trial.new_events == expected.new_events
   expect trial.old_events == expected.old_events
   expect trial.dropped_pulses == expected.dropped_pulses
