@@ -9,19 +9,11 @@ import ./readout { RawBatch }
 import ./simulation { Run }
 import ./timeline { Pulse, Time }
 
-pub data Trial {
-  new_events: List<Event>,
-  old_events: List<Event>,
-  dropped_pulses: Size,
-  delivered: ProofOnly<List<RawBatch>> = proof_only([]),
-}
+pub data Trial { new_events: List<Event>, old_events: List<Event>, dropped_pulses: Size }
 
-// This builder was given every pulse that was delivered, and the new events are all that it built.
-spec fn Trial.came_from(self, finished: Builder, trigger: Trigger) -> Bool {
-  finished.is_finished()
-    and finished.trigger() == trigger
-    and are_pulses_of(finished.received, @delivered)
-    and finished.emitted() == @new_events
+// The batches that have arrived so far in a trial.
+spec fn delivered() -> [RawBatch] {
+  Delivery.next.calls.filter_map(call => call.result else none)
 }
 
 spec fn are_pulses_of(pulses: [Pulse], batches: [RawBatch]) -> Bool {
@@ -31,27 +23,49 @@ spec fn are_pulses_of(pulses: [Pulse], batches: [RawBatch]) -> Bool {
 
 pub fn run_trial(run: Run, trigger: Trigger, hold_ns: Time, sizes: BatchSizes, rng: Rng) -> Trial {
   // This means that the rules in guarantees.stet hold of the events that this returns.
-  claim any finished: Builder { result.came_from(finished, trigger) }
+  claim any finished: Builder {
+    finished.is_finished()
+      and finished.trigger() == trigger
+      and are_pulses_of(finished.received, delivered())
+      and finished.emitted() == result.new_events
+  }
+
+  // The whole of this run is delivered, in batches of these sizes.
+  claim before Delivery.new(sent, sent_sizes, _) { sent == run and sent_sizes == sizes }
+  claim last Delivery.next returned none
+
+  // The replacement gets every batch, since one with no pulses may be what closes a window.
+  claim Builder.add.calls.size == delivered().size
+  claim before Builder.add(_, batch) {
+    last correct_batch(_, raw) returned corrected
+      and corrected == batch
+      and delivered().get(Builder.add.calls.size) == raw
+  }
 
   // Times come from the C module, by the sensor's own clock.
   claim before correct_batch(clock, batch) { clock == run.sources[batch.sensor].clock }
-  claim before Builder.add(_, batch) {
-    last correct_batch returned corrected and corrected == batch
-  }
 
-  claim before OldBuilder.open(old_trigger, old_hold_ns, _) {
-    old_trigger == trigger and old_hold_ns == hold_ns
+  // The old module gets the same pulses, in the same batches.
+  claim OldBuilder.add.calls.map(call => (call.args.sensor, call.args.pulses))
+    == delivered().filter(batch => batch.pulses.size > 0).map(batch => (batch.sensor, batch.pulses))
+
+  claim before OldBuilder.open(old_trigger, old_hold_ns, old_clocks) {
+    old_trigger == trigger
+      and old_hold_ns == hold_ns
+      and old_clocks == run.sources.map(source => source.clock)
   }
 
   clocks = run.sources.map(source => source.clock)
   var old_builder = OldBuilder.open(trigger, hold_ns, clocks), old_events = List<Event>()
   var new_builder = Builder(trigger), new_events = List<Event>()
-  var delivered: ProofOnly<List<RawBatch>> = proof_only([])
   for batch in Delivery(run, sizes, rng) {
     invariant new_builder.trigger() == trigger and new_builder.emitted() == new_events
-    invariant are_pulses_of(new_builder.received, delivered)
-
-    record(edit delivered, batch)
+    invariant are_pulses_of(new_builder.received, delivered())
+    invariant Builder.add.calls.size == delivered().size
+    invariant OldBuilder.add.calls.map(call => (call.args.sensor, call.args.pulses))
+      == delivered()
+        .filter(batch => batch.pulses.size > 0)
+        .map(batch => (batch.sensor, batch.pulses))
 
     {
       // The old module has no use for heartbeats, or for reports of silence.
@@ -68,7 +82,7 @@ pub fn run_trial(run: Run, trigger: Trigger, hold_ns: Time, sizes: BatchSizes, r
   dropped_pulses = old_builder.dropped_pulses()
   old_events.append(old_builder.finish())
   new_events.append(new_builder.finish())
-  Trial { new_events, old_events, dropped_pulses, delivered: proof_only(delivered) }
+  Trial { new_events, old_events, dropped_pulses }
 }
 
 fn record(edit delivered: ProofOnly<List<RawBatch>>, batch: RawBatch) {
