@@ -37,6 +37,19 @@ pub fn correct_batch(clock: Calibration, batch: RawBatch) -> Batch {
       and (result.progress is :silent) == (batch.reached is none)
   }
 
+  // The C code is asked about the batch's own readings, and its answers are used as they are.
+  claim before Legacy.correct(asked_clock, asked) {
+    asked_clock == clock
+      and asked.get(batch.pulses.size) == batch.reached
+      and every at, pulse in batch.pulses { asked.get(at) == pulse.ticks }
+  }
+
+  claim if succeeds {
+    last Legacy.correct returned answers
+      and every at, pulse in result.pulses { answers.get(at) == pulse.time }
+      and if result.progress is :reached(time) { answers.get(batch.pulses.size) == time }
+  }
+
   var readings = batch.pulses.map(pulse => pulse.ticks)
   if batch.reached is some(ticks) { readings.push(ticks) }
   times = Legacy.correct(clock, readings)

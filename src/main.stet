@@ -63,6 +63,12 @@ fn compare_builders(options: Options) {
   claim before run_trial(_, _, _, sizes, _) { options.batches.get(run_trial.calls.size) == sizes }
   claim run_trial.calls.size == options.batches.size
 
+  // Every trial is of the one run that was simulated.
+  claim Run.new.calls.size == 1
+  claim before run_trial(tried, _, _, _, _) {
+    last Run.new returned simulated and simulated == tried
+  }
+
   detector = Detector { width: options.width, levels: options.levels }
   trigger = Trigger { detector, window_ns: options.window_ns, min_sensors: options.min_sensors }
   setup = Ice {
