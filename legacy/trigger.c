@@ -5,8 +5,7 @@
 
 #define NEAR_STRINGS 1
 #define NEAR_LEVELS 2
-#define BOX_STRINGS (2 * NEAR_STRINGS + 1)
-#define BOX_LEVELS (2 * NEAR_LEVELS + 1)
+#define NEVER_LIT (-1)
 
 struct buffer {
   struct ice_pulse *at;
@@ -21,6 +20,8 @@ struct ice_trigger {
   struct buffer held;   /* a heap of the pulses from the cutoff on */
   struct buffer sorted; /* earlier ones that a window or the open event still needs */
   size_t next_opener;   /* the first in `sorted` whose window hasn't closed */
+  size_t next_to_count; /* the first in `sorted` that no closed window has reached */
+  int64_t *last_lit;    /* the time of each sensor's latest pulse before that one */
   int has_event;
   int64_t event_start, event_end;
 };
@@ -72,22 +73,33 @@ static size_t first_from(const struct buffer *sorted, int64_t time) {
   return low;
 }
 
+static void count_through(struct ice_trigger *t, int64_t time) {
+  for (size_t end = first_from(&t->sorted, time + 1); t->next_to_count < end; t->next_to_count++) {
+    struct ice_pulse pulse = t->sorted.at[t->next_to_count];
+    t->last_lit[pulse.sensor] = pulse.time;
+  }
+}
+
+struct range {
+  int32_t first, last;
+};
+
+static struct range around(int32_t at, int32_t reach, int32_t size) {
+  return (struct range){at > reach ? at - reach : 0, at + reach < size ? at + reach : size - 1};
+}
+
+/* Pulses have to be counted through the end of the opener's window, and no further. */
 static int count_lit_neighbors(const struct ice_trigger *t, struct ice_pulse opener) {
-  char is_lit[BOX_STRINGS][BOX_STRINGS][BOX_LEVELS] = {{{0}}};
   int32_t width = t->config.width, levels = t->config.levels, home = opener.sensor / levels;
-  size_t end = first_from(&t->sorted, opener.time + t->config.window_ns + 1);
+  struct range rows = around(home / width, NEAR_STRINGS, width);
+  struct range columns = around(home % width, NEAR_STRINGS, width);
+  struct range depths = around(opener.sensor % levels, NEAR_LEVELS, levels);
   int count = 0;
 
-  for (size_t i = first_from(&t->sorted, opener.time); i < end; i++) {
-    int32_t sensor = t->sorted.at[i].sensor, string = sensor / levels;
-    int32_t row = string / width - home / width, column = string % width - home % width;
-    int32_t level = sensor % levels - opener.sensor % levels;
-    if (abs(row) > NEAR_STRINGS || abs(column) > NEAR_STRINGS || abs(level) > NEAR_LEVELS) continue;
-
-    char *lit = &is_lit[row + NEAR_STRINGS][column + NEAR_STRINGS][level + NEAR_LEVELS];
-    count += !*lit;
-    *lit = 1;
-  }
+  for (int32_t row = rows.first; row <= rows.last; row++)
+    for (int32_t column = columns.first; column <= columns.last; column++)
+      for (int32_t level = depths.first; level <= depths.last; level++)
+        count += t->last_lit[(row * width + column) * levels + level] >= opener.time;
   return count;
 }
 
@@ -101,12 +113,14 @@ static void emit_if_ended_before(struct ice_trigger *t, int64_t time, struct ice
   t->has_event = 0;
 }
 
+/* The pulses that are kept have to be moved, so this waits until most can go. */
 static void discard_before(struct ice_trigger *t, int64_t time) {
   size_t count = first_from(&t->sorted, time);
-  if (count == 0) return;
+  if (count <= t->sorted.count / 2) return;
 
   t->sorted.count -= count;
   t->next_opener -= count;
+  t->next_to_count -= count;
   memmove(t->sorted.at, t->sorted.at + count, t->sorted.count * sizeof *t->sorted.at);
 }
 
@@ -118,6 +132,7 @@ static void move_cutoff(struct ice_trigger *t, int64_t cutoff, struct ice_sink s
   int64_t open_since = cutoff - t->config.window_ns;
   for (size_t end = first_from(&t->sorted, open_since); t->next_opener < end; t->next_opener++) {
     struct ice_pulse opener = t->sorted.at[t->next_opener];
+    count_through(t, opener.time + t->config.window_ns);
     if (count_lit_neighbors(t, opener) < t->config.min_sensors) continue;
 
     emit_if_ended_before(t, opener.time, sink);
@@ -136,8 +151,10 @@ struct ice_trigger *ice_open(struct ice_config config, const struct ice_clock *c
   t->config = config;
   t->sensor_count = config.width * config.width * config.levels;
   t->clocks = malloc(t->sensor_count * sizeof *clocks);
-  if (!t->clocks) abort();
+  t->last_lit = malloc(t->sensor_count * sizeof *t->last_lit);
+  if (!t->clocks || !t->last_lit) abort();
   memcpy(t->clocks, clocks, t->sensor_count * sizeof *clocks);
+  for (int32_t sensor = 0; sensor < t->sensor_count; sensor++) t->last_lit[sensor] = NEVER_LIT;
   return t;
 }
 
@@ -162,6 +179,7 @@ int64_t ice_dropped(const struct ice_trigger *t) { return t->dropped; }
 
 void ice_close(struct ice_trigger *t) {
   free(t->clocks);
+  free(t->last_lit);
   free(t->held.at);
   free(t->sorted.at);
   free(t);

@@ -9,7 +9,8 @@ const three_in_100ns = Trigger {
 fn fires_with(others: [(Time, Sensor)]) -> Bool {
   opener = Pulse { time: 1000, sensor: 5, id: 0 }
   pulses = others.map(((time, sensor)) => Pulse { time, sensor, id: 1 }) + [opener]
-  three_in_100ns.fires(opener, pulses.sorted())
+  var counter = Counter(three_in_100ns)
+  counter.fires(opener, pulses.sorted())
 }
 
 test "three neighbors trigger, and two don't" {

@@ -41,6 +41,58 @@ pub fn Detector.are_neighbors(self, first: Sensor, second: Sensor) -> Bool {
     and (a.level - b.level).abs() <= neighbor_levels
 }
 
+pub fn Detector.neighbors(self, sensor: Sensor) -> List<Sensor> {
+  claim result.all_distinct(other => other)
+  claim every other: Sensor {
+    result.has(other) == (other < @sensor_count() and @are_neighbors(sensor, other))
+  }
+
+  home = @place(sensor)
+  (first_row, end_row) = around(home.row, neighbor_strings, @width)
+  (first_column, end_column) = around(home.column, neighbor_strings, @width)
+  (first_level, end_level) = around(home.level, neighbor_levels, @levels)
+
+  var found = List<Sensor>()
+  for row in first_row..end_row {
+    invariant @are_neighbors_before(found, sensor, row, 0, 0)
+
+    for column in first_column..end_column {
+      invariant @are_neighbors_before(found, sensor, row, column, 0)
+
+      for level in first_level..end_level {
+        invariant @are_neighbors_before(found, sensor, row, column, level)
+
+        proof each_place_has_its_own_sensor(self, Place { row, column, level })
+        found.push(@sensor_at(Place { row, column, level }))
+      }
+    }
+  }
+
+  found
+}
+
+// The range of positions in 0..size that are within reach of this one.
+fn around(position: Size, reach: Size, size: Size) -> (Size, Size) {
+  (max(position - reach, 0), min(position + reach + 1, size))
+}
+
+spec fn Detector.are_neighbors_before(
+  self,
+  found: [Sensor],
+  sensor: Sensor,
+  row: Int,
+  column: Int,
+  level: Int,
+) -> Bool {
+  found.all_distinct(other => other) and every other: Sensor {
+    place = @place(other)
+    found.has(other)
+      == (@contains(place)
+        and @are_neighbors(sensor, other)
+        and (place.row, place.column, place.level) < (row, column, level))
+  }
+}
+
 spec fn Detector.contains(self, place: Place) -> Bool {
   place.row < @width and place.column < @width and place.level < @levels
 }

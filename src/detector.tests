@@ -24,3 +24,8 @@ test "being neighbors is mutual" (detector: Detector, a: u8, b: u8) {
 test "a sensor is found at its own place" (detector: Detector, sensor: Sensor) {
   expect detector.sensor_at(detector.place(sensor)) == sensor
 }
+
+test "a sensor's list of neighbors has each of them once" {
+  sensor = each(0..90)
+  expect grid.neighbors(sensor).map(other => Int(other)) == neighbors_of(sensor)
+}

@@ -1,7 +1,7 @@
-// Groups a merged stream of pulses into events, keeping only the pulses that it may still need.
+// Groups a merged stream of pulses into events, and forgets those that it no longer needs.
 part proofs/grouper
 
-import ./coincidence { Trigger }
+import ./coincidence { Counter, Trigger }
 import ./joining { are_apart, are_in_start_order, joined, with_window }
 import ./merger { Horizon, end_of_time }
 import ./timeline { Pulse, Span, is_in_time_order, pulses_during }
@@ -32,6 +32,7 @@ pub type Grouper {
   pub readonly open_spans: List<Span> = [],  // A later window could still join these.
   recent: List<Pulse> = [],
   recent_since: Int,
+  counter: Counter,
   pub readonly seen: ProofOnly<List<Pulse>> = proof_only([]),
   pub readonly emitted: ProofOnly<List<Event>> = proof_only([]),
 }
@@ -42,6 +43,8 @@ pub type Grouper {
   claim every event in @emitted { event.span.end + @trigger.window_ns < @horizon }
   claim @recent == pulses_since(@recent_since, @seen) and is_in_time_order(@recent)
   claim @recent_since <= @horizon - @trigger.window_ns
+  claim @counter.trigger == @trigger and @counter.until <= @horizon
+  claim @counter.is_ready_from(@horizon - @trigger.window_ns, @recent)
   claim every span in @open_spans {
     @recent_since <= span.start and span.end < min(@horizon, after_every_window)
   }
@@ -55,7 +58,7 @@ pub fn Grouper.new(trigger: Trigger) -> Grouper {
   claim result.trigger == trigger and result.horizon == 0
   claim result.seen.size == 0 and result.emitted.size == 0 and result.is_up_to_date()
 
-  Grouper { trigger, recent_since: -trigger.window_ns }
+  Grouper { trigger, recent_since: -trigger.window_ns, counter: Counter(trigger) }
 }
 
 // Takes all the pulses between the last horizon and this one, and returns the events that no later
@@ -101,8 +104,8 @@ fn Grouper.close_windows(edit self, horizon: Horizon) {
   claim @horizon == horizon
 
   window_ns = @trigger.window_ns
-  openers = Span { start: @horizon - window_ns, end: horizon - window_ns - 1 }.select(@recent)
-  windows = find_triggered(@trigger, openers, @recent)
+  opening = Span { start: @horizon - window_ns, end: horizon - window_ns - 1 }
+  windows = find_triggered(edit @counter, opening, @recent)
 
   spec closed = triggered_windows(@trigger, closed_openers(@trigger, @seen, @horizon), @seen)
   proof recent_pulses_decide_new_windows(@trigger, @seen, @recent_since, @horizon, horizon)
@@ -122,14 +125,31 @@ fn Grouper.close_windows(edit self, horizon: Horizon) {
   @horizon = horizon
 }
 
-fn find_triggered(trigger: Trigger, openers: [Pulse], pulses: [Pulse]) -> List<Span> {
-  proved require is_in_time_order(pulses)
-  claim result == triggered_windows(trigger, openers, pulses)
+// Decides the windows that open during this span.
+fn find_triggered(edit counter: Counter, opening: Span, pulses: [Pulse]) -> List<Span> {
+  proved require is_in_time_order(pulses) and opening.start <= opening.end + 1
+  proved require counter.is_ready_from(opening.start, pulses)
+  claim counter.is_ready_from(opening.end + 1, pulses)
+  claim counter.trigger == (old counter).trigger
+  claim counter.until <= max((old counter).until, opening.end + counter.trigger.window_ns + 1)
+  claim result == triggered_windows(counter.trigger, pulses_during(opening, pulses), pulses)
   claim every window in result {
-    any opener in openers { window == trigger.window(opener) }
+    any opener in pulses_during(opening, pulses) { window == counter.trigger.window(opener) }
   }
 
-  openers.filter(opener => trigger.fires(opener, pulses)).map(opener => trigger.window(opener))
+  trigger = counter.trigger
+  openers = opening.select(pulses)
+  var windows = List<Span>()
+  for at, opener in openers {
+    invariant counter.trigger == trigger
+    invariant counter.until <= max((old counter).until, opening.end + trigger.window_ns + 1)
+    invariant counter.is_ready_from(openers.get(at)?.time else (opening.end + 1), pulses)
+    invariant windows == triggered_windows(trigger, openers[..at], pulses)
+
+    if counter.fires(opener, pulses) { windows.push(trigger.window(opener)) }
+  }
+
+  windows
 }
 
 // A span is finished once a window that opens at its very end would have closed.
@@ -157,7 +177,11 @@ fn Grouper.forget_old_pulses(edit self) {
   var needed_since = @horizon - @trigger.window_ns
   for span in @open_spans { needed_since = min(needed_since, span.start) }
 
-  @recent.remove_range(0, @recent.partition_point(pulse => pulse.time < needed_since))
+  // The pulses that are kept have to be moved, so wait until most can go.
+  stale = @recent.partition_point(pulse => pulse.time < needed_since)
+  if stale <= @recent.size / 2 { return }
+
+  @recent.remove_range(0, stale)
   prove @recent == pulses_since(needed_since, old @recent)
   proof forgetting_twice(@seen, @recent_since, needed_since)
   @recent_since = needed_since

@@ -34,7 +34,8 @@ test "noise makes no events, and isn't kept" {
   var grouper = Grouper(two_in_10ns)
   for time in 0..1000 {
     expect grouper.advance([pulse_at(time, 0)], time + 1).is_empty()
-  }
 
-  expect grouper.recent.size == 10
+    // It needs one window's pulses, and may keep as many again.
+    expect grouper.recent.size <= 20
+  }
 }
