@@ -60,16 +60,16 @@ pub fn Counter.fires(edit self, opener: Pulse, pulses: [Pulse]) -> Bool {
   window = @trigger.window(opener)
   @count_window(window, pulses)
 
-  spec inside = pulses_during(window, pulses)
-  spec nearby = inside
-    .filter(pulse => @trigger.detector.are_neighbors(opener.sensor, pulse.sensor))
-    .map(pulse => pulse.sensor)
-
   // Most windows hold only a pulse or two of noise, and this is quicker for those.
   if window.select(pulses).size < @trigger.min_sensors { return false }
 
   neighbors = @trigger.detector.neighbors(opener.sensor)
   lit = neighbors.filter(sensor => @is_lit_since(opener.time, sensor))
+
+  // The lit neighbors are exactly the sensors that the rule counts.
+  spec nearby = pulses_during(window, pulses)
+    .filter(pulse => @trigger.detector.are_neighbors(opener.sensor, pulse.sensor))
+    .map(pulse => pulse.sensor)
   prove every sensor in lit { nearby.has(sensor) }
   prove every sensor in nearby { lit.has(sensor) }
   proof distinct_sensors_are_counted_once(lit, nearby)

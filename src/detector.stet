@@ -57,12 +57,9 @@ pub fn Detector.neighbors(self, sensor: Sensor) -> List<Sensor> {
     invariant @are_neighbors_before(found, sensor, row, 0, 0)
 
     for column in first_column..end_column {
-      invariant @are_neighbors_before(found, sensor, row, column, 0)
-
       for level in first_level..end_level {
         invariant @are_neighbors_before(found, sensor, row, column, level)
 
-        proof each_place_has_its_own_sensor(self, Place { row, column, level })
         found.push(@sensor_at(Place { row, column, level }))
       }
     }

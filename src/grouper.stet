@@ -141,10 +141,7 @@ fn find_triggered(edit counter: Counter, opening: Span, pulses: [Pulse]) -> List
   openers = opening.select(pulses)
   var windows = List<Span>()
   for at, opener in openers {
-    invariant counter.trigger == trigger
-    invariant counter.until <= max((old counter).until, opening.end + trigger.window_ns + 1)
     invariant counter.is_ready_from(openers.get(at)?.time else (opening.end + 1), pulses)
-    invariant windows == triggered_windows(trigger, openers[..at], pulses)
 
     if counter.fires(opener, pulses) { windows.push(trigger.window(opener)) }
   }
