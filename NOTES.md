@@ -9,6 +9,12 @@
 - **Does an event hold only the neighbors' pulses?** Here it holds every pulse in the detector
   during its windows, noise included. So two flashes at the same time are one event, however far
   apart they are.
+- **Whose neighbors count?** Here it's those of the sensor that opens the window. So pulses on levels
+  0, 2 and 4 of a string count as three if level 2 is first, but not if a particle passes them in
+  order. Counting the neighbors of any sensor in the window would trigger on both, and on more noise.
+- **Can a hub send a pulse twice, or a clock wrap around?** The simulation does neither, but real
+  streams might. A pulse that's sent again is kept twice, unless its stream has already passed it. A
+  reading from a clock that has wrapped is refused, as being from before the run.
 
 ## Rules that must always hold
 1. No pulse belongs to two events.
@@ -19,6 +25,7 @@
 5. A silent stream holds nothing up.
 6. Changing the batch sizes, or the order in which streams arrive, never changes the replacement's
    events.
+7. A run's time follows its number of readings, and not how many pulses share a window.
 
 ## Other rules
 - A window includes both of its ends, so two windows that share one nanosecond are joined.
@@ -30,4 +37,6 @@
 - A hub reports a dead sensor after 20 ms, and sends its unfinished batch with the report.
 - Events are matched by the pulses that they share. Two with the same members count as the same,
   even if their starts or ends differ.
+- The default faults have to fit the detector too, so `--width 1` needs a smaller `--late-strings`.
+- A sensor has at most 45 neighbors. A larger `--min-sensors` is accepted, and gives no events.
 - The same options always give the same output, and one trial doesn't affect another.

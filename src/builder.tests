@@ -108,3 +108,15 @@ test "the longest window can open at the latest time" {
   expect builder.add(Batch { sensor: 0, pulses, progress: :reached(latest) }).is_empty()
   expect builder.finish() == [Event { span: Span { start: latest, end: 2 * latest }, pulses }]
 }
+
+test "a pulse that's sent again is kept twice, but doesn't count as a second sensor" {
+  threshold = each(1, 2)
+  var builder = Builder(one_string(5, threshold))
+  pulse = Pulse { time: 10, sensor: 0, id: 0 }
+  for _ in 0..2 {
+    _ = builder.add(Batch { sensor: 0, pulses: [pulse], progress: :reached(10) })
+  }
+
+  events = builder.finish().map(event => event.pulses)
+  expect if threshold == 1 { events == [[pulse, pulse]] } else { events.is_empty() }
+}

@@ -39,3 +39,10 @@ test "noise makes no events, and isn't kept" {
     expect grouper.recent.size <= 20
   }
 }
+
+test "three sensors that are each two levels apart only trigger if the middle one is first" {
+  order = each([2, 0, 4], [2, 4, 0], [0, 2, 4], [4, 2, 0], [0, 4, 2])
+  var grouper = Grouper(Trigger { ..two_in_10ns, min_sensors: 3 })
+  events = grouper.advance(List.filled_by(3, at => pulse_at(100 + at, order[at])), end_of_time)
+  expect events.size == if order[0] == 2 { 1 } else { 0 }
+}
