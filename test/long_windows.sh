@@ -22,7 +22,7 @@ check_windows() {
 # A full-size detector, where few of a window's pulses are neighbors.
 check_windows --width 9 --levels 60 --batch 16
 
-# Three busy neighbors. With small batches and a short hold, both builders often move on by a few
+# One very busy sensor. With small batches and a short hold, both builders often move on by a few
 # pulses while they hold a whole window's.
-check_windows --width 1 --levels 3 --noise-hz 2000000 --late-strings 0 --silent-sensors 0 \
-  --batch 4 --hold 1ms
+check_windows --width 1 --levels 1 --noise-hz 20000000 --late-strings 0 --silent-sensors 0 \
+  --batch 8 --hold 1ms
