@@ -30,7 +30,7 @@ pub fn run_trial(run: Run, trigger: Trigger, hold_ns: Time, sizes: BatchSizes, r
       and finished.emitted() == result.new_events
   }
 
-  // The whole of this run is delivered, in batches of these sizes.
+  // The delivery is of this run, in batches of these sizes, and it's read to its end.
   claim before Delivery.new(sent, sent_sizes, _) { sent == run and sent_sizes == sizes }
   claim last Delivery.next returned none
 
@@ -83,8 +83,4 @@ pub fn run_trial(run: Run, trigger: Trigger, hold_ns: Time, sizes: BatchSizes, r
   old_events.append(old_builder.finish())
   new_events.append(new_builder.finish())
   Trial { new_events, old_events, dropped_pulses }
-}
-
-fn record(edit delivered: ProofOnly<List<RawBatch>>, batch: RawBatch) {
-  delivered = proof_only(delivered + [batch])
 }
