@@ -36,11 +36,12 @@ tmp/main.foreign, which has to stay beside it. `tmp/main --help` lists the optio
 
 `4:14+8` is a pulse on string 4, level 14, 8 ns after the event's start. An *extra* event is one that
 only the old module built. Add `--hold 1s`, and the two agree. The exit code is 0 whether or not they
-do, and 2 for a wrong option.
+do, 2 for a wrong option or a missing tmp/main.foreign, and 101 for a panic or lost output.
 
 One second of a full-size detector (`--width 9 --levels 60 --duration 1s --batch 1`, 2.4 million
-pulses) takes about half a minute, mostly in calls to the sandboxed C code, and 140 MB. Each pulse is
-compared with all the others in its window, so windows of milliseconds are slow.
+pulses) takes about half a minute, mostly in calls to the sandboxed C code, and 140 MB. The whole run
+is held in memory, and each sensor takes about 200 bytes more. Nothing refuses a run that's too large
+for the machine.
 
 ## What an event is
 
@@ -81,7 +82,10 @@ length (src/coincidence.stet).
 
 src/trial.stet carries the rules to the events that a trial returns for the replacement. They are
 exactly those of a finished builder, which had the trial's trigger and got every delivered pulse
-once, under its own sensor and id.
+once, under its own sensor and id. Every delivered batch is passed to the replacement, in order, even
+if it's only a heartbeat or a report of silence, and every one with pulses is passed to the old
+module. The replacement's times are those that the C code returned for the batch's own readings and
+its sensor's clock (src/legacy.stet).
 
 src/comparison.stet proves the comparison, for any two lists of events that use no pulse twice. Each
 of the replacement's events gets one finding, with the right verdict, old events, missing pulses and
@@ -89,7 +93,7 @@ added pulses. The extra events are exactly those that share no pulse with any of
 only called the same if an old one has exactly its members.
 
 src/main.stet proves that each option, once parsed, is passed unchanged to the simulation or the
-trial, and that there's one trial for each `--batch`, in order.
+trial, and that there's one trial for each `--batch`, in order, all of the same simulated run.
 
 ## What's only tested or checked at run time
 
@@ -98,8 +102,9 @@ trial, and that there's one trial for each `--batch`, in order.
   against a plain model (src/model.tests) of which pulses it drops, which events it builds from the
   rest, and when. It also has to match the replacement when it drops nothing.
 - A trial's proof starts at the batches that were delivered. That they hold every simulated pulse,
-  that each gets the right corrected time, and that the old module gets them too, is tested against
-  that model on drawn runs.
+  and that the trial returns the old module's events and its count of dropped pulses, is tested
+  against that model on drawn runs.
+- That long windows don't slow a run much is only tested, by test/long_windows.sh.
 - The simulation, the timing of batches, the parsing of options and the report's text are only
   tested. One test runs the whole command on drawn options, and compares it with the model.
 - Every run of the command checks that all its trials gave the replacement the same events, and that
