@@ -1,20 +1,8 @@
 # Notes
 
 ## Open questions
-- **When does a stream stop being active?** SPEC.md doesn't say. Here it's when its hub reports it
-  silent, after the last of its pulses, or when the run ends. There's no timeout, since a timeout
-  can't tell a late stream from a dead one, and would make the events depend on batch sizes. The
-  price is that a stream which goes quiet with no report holds every later window open until it
-  speaks again or the run ends.
-- **Does an event hold only the neighbors' pulses?** Here it holds every pulse in the detector
-  during its windows, noise included. So two flashes at the same time are one event, however far
-  apart they are.
-- **Whose neighbors count?** Here it's those of the sensor that opens the window. So pulses on levels
-  0, 2 and 4 of a string count as three if level 2 is first, but not if a particle passes them in
-  order. Counting the neighbors of any sensor in the window would trigger on both, and on more noise.
-- **Can a hub send a pulse twice, or a clock wrap around?** The simulation does neither, but real
-  streams might. A pulse that's sent again is kept twice, unless its stream has already passed it. A
-  reading from a clock that has wrapped is refused, as being from before the run.
+- **Which sensors does a replay's first line count?** Here it's all of the detector's, as for a
+  simulation, even those with no accepted batch. Its pulses and batches are only the accepted ones.
 
 ## Rules that must always hold
 1. No pulse belongs to two events.
@@ -24,10 +12,19 @@
 4. A window closes only after every active stream has passed its end.
 5. A silent stream holds nothing up.
 6. Changing the batch sizes, or the order in which streams arrive, never changes the replacement's
-   events.
+   events. That holds for a recording's accepted pulses too, as does every rule above.
 7. A run's time follows its number of readings, and not how many pulses share a window.
+8. A refused batch changes nothing for either builder.
+9. Replaying a saved trial with the same window, threshold and hold refuses nothing, and repeats its
+   indented lines exactly, waits included.
+10. A save that fails leaves any earlier file intact.
 
 ## Other rules
+- A stream is active until its hub reports it silent, or the run ends. There's no timeout, so one
+  that goes quiet with no report holds every later event until it speaks again or the run ends.
+- An event holds every pulse of its time, so two flashes at once are one event, however far apart.
+- Only the neighbors of the sensor that opens a window count. So pulses on levels 0, 2 and 4 of a
+  string count as three if level 2 is first, but not if a particle passes them in order.
 - A window includes both of its ends, so two windows that share one nanosecond are joined.
 - A stream that has only reached a window's end hasn't passed it, since it may still send a tie.
 - An event's pulses are ordered by time, then sensor, then id.
@@ -40,3 +37,9 @@
 - The default faults have to fit the detector too, so `--width 1` needs a smaller `--late-strings`.
 - A sensor has at most 45 neighbors. A larger `--min-sensors` is accepted, and gives no events.
 - The same options always give the same output, and one trial doesn't affect another.
+- `--save` writes its file before the report, so a save that fails prints no report.
+- An option that `--replay` doesn't take is wrong even if it's given its default value.
+- A recording's numbers are decimal digits, and only a drift may have a sign.
+- Any line of a recording may be indented, even a comment. A comment can't follow a line's fields.
+- Only blank lines and comments may follow `end`.
+- If clocks are missing, the error names the first such sensor, and the line where the clocks stop.
