@@ -1,10 +1,10 @@
 // Words the comparison for the person who ran it.
+import ./bench { Trial }
 import ./comparison { Finding, Verdict, compare }
 import ./delivery { BatchSizes }
 import ./detector { Detector, Sensor }
 import ./simulation { Run }
 import ./timeline { Pulse, Span }
-import ./trial { Trial }
 
 pub fn describe_run(run: Run, detector: Detector) -> Text {
   var late = Set<Text>(), silent = List<Text>()

@@ -45,6 +45,8 @@ pub fn Run.new(setup: Ice, faults: Faults, edit rng: Rng) -> Run {
 
 pub fn Run.pulse_count(self) -> Int { @sources.sum(source => source.pulses.size) }
 
+pub fn Run.clocks(self) -> List<Calibration> { @sources.map(source => source.clock) }
+
 // What this sensor's clock shows at a true time.
 pub fn Source.ticks_at(self, time: Time) -> Ticks {
   billion = 1_000_000_000

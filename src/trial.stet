@@ -1,15 +1,13 @@
 // Sends the same batches to the old module and to its replacement.
 import random { Rng }
+import ./bench { Bench, Trial }
 import ./builder { Builder }
 import ./coincidence { Trigger }
 import ./delivery { BatchSizes, Delivery }
-import ./grouper { Event }
 import ./legacy { OldBuilder, correct_batch }
 import ./readout { RawBatch }
 import ./simulation { Run }
 import ./timeline { Pulse, Time }
-
-pub data Trial { new_events: List<Event>, old_events: List<Event>, dropped_pulses: Size }
 
 // The batches that have arrived so far in a trial.
 spec fn delivered() -> [RawBatch] {
@@ -55,32 +53,18 @@ pub fn run_trial(run: Run, trigger: Trigger, hold_ns: Time, sizes: BatchSizes, r
       and old_clocks == run.sources.map(source => source.clock)
   }
 
-  clocks = run.sources.map(source => source.clock)
-  var old_builder = OldBuilder.open(trigger, hold_ns, clocks), old_events = List<Event>()
-  var new_builder = Builder(trigger), new_events = List<Event>()
+  var builders = Bench(trigger, hold_ns, run.clocks())
   for batch in Delivery(run, sizes, rng) {
-    invariant new_builder.trigger() == trigger and new_builder.emitted() == new_events
-    invariant are_pulses_of(new_builder.received, delivered())
+    invariant builders.new_builder.trigger() == trigger and builders.clocks == run.clocks()
+    invariant are_pulses_of(builders.new_builder.received, delivered())
     invariant Builder.add.calls.size == delivered().size
     invariant OldBuilder.add.calls.map(call => (call.args.sensor, call.args.pulses))
       == delivered()
         .filter(batch => batch.pulses.size > 0)
         .map(batch => (batch.sensor, batch.pulses))
 
-    {
-      // The old module has no use for heartbeats, or for reports of silence.
-      if not batch.pulses.is_empty() {
-        old_events.append(old_builder.add(batch.sensor, batch.pulses))
-      }
-
-      new_events.append(new_builder.add(correct_batch(clocks[batch.sensor], batch)))
-    } catch _ {
-      panic("the simulation sent a batch that a builder refused")
-    }
+    builders.send(batch) catch _ { panic("the simulation sent a batch that a builder refused") }
   }
 
-  dropped_pulses = old_builder.dropped_pulses()
-  old_events.append(old_builder.finish())
-  new_events.append(new_builder.finish())
-  Trial { new_events, old_events, dropped_pulses }
+  builders.finish()
 }

@@ -1,0 +1,40 @@
+// These tests call the real C code.
+import ./detector { Detector }
+import ./readout { RawPulse, Ticks }
+
+// Any pulse makes an event, and the old module holds none. Each clock starts at 100.
+fn three_sensors() -> Bench {
+  trigger = Trigger { detector: Detector { width: 1, levels: 3 }, window_ns: 100, min_sensors: 1 }
+  Bench(trigger, 0, List.filled(3, Calibration { zero: 100, drift_ppb: 0 }))
+}
+
+fn batch_of(sensor: Int, reached: Ticks?, readings: [Ticks] = []) -> RawBatch {
+  RawBatch { sensor, pulses: readings.map(ticks => RawPulse { ticks, id: ticks }), reached }
+}
+
+test "a bad batch gets the first reason that fits" {
+  var builders = three_sensors()
+  builders.send(batch_of(0, 120))
+  expect builders.send(batch_of(0, 119)) fails :went_backward
+  expect builders.send(batch_of(0, none, [130, 119])) fails :went_backward
+  expect builders.send(batch_of(0, 99)) fails :before_the_run
+  expect builders.send(batch_of(0, 119, [130, 99])) fails :before_the_run
+
+  builders.send(batch_of(0, none, [120]))
+  expect builders.send(batch_of(0, none)) fails :already_silent
+  expect builders.send(batch_of(0, 119)) fails :already_silent
+  expect builders.send(batch_of(0, 99)) fails :before_the_run
+}
+
+test "a refused batch's good pulse is in no event, and makes no other pulse late" {
+  var builders = three_sensors()
+  builders.send(batch_of(0, 120))
+  builders.send(batch_of(1, none))
+  bad = each(batch_of(0, 119, [9000]), batch_of(1, 120, [9000]), batch_of(2, none, [9000, 99]))
+  expect builders.send(bad) fails _
+
+  builders.send(batch_of(2, 120, [104]))
+  trial = builders.finish()
+  expect trial.new_events.map(event => event.span.start) == [100]
+  expect trial.old_events == trial.new_events and trial.dropped_pulses == 0
+}
