@@ -1,12 +1,23 @@
 // Holds the old module and its replacement side by side, so that a batch goes to both or neither.
 import ./builder { Builder }
 import ./coincidence { Trigger }
+import ./detector { Sensor }
 import ./grouper { Event }
 import ./legacy { OldBuilder, correct_batch }
 import ./readout { Calibration, RawBatch }
 import ./timeline { Time }
 
-pub data Trial { new_events: List<Event>, old_events: List<Event>, dropped_pulses: Size }
+// What brought one of the replacement's events out.
+pub type Wait =
+  | for_batch(sensor: Sensor, ns: Int)  // This sensor's batch did, so long after the event's end.
+  | until_end(sensor: Sensor)           // The run's end did, with this stream furthest behind.
+
+pub data Trial {
+  new_events: List<Event>,
+  waits: List<Wait>,  // one for each new event
+  old_events: List<Event>,
+  dropped_pulses: Size,
+}
 
 // Why a hub's batch is refused. The first that fits is given.
 pub table BadBatch | description: Str {
@@ -20,9 +31,10 @@ pub type Bench {
   pub readonly new_builder: Builder,
   old_builder: OldBuilder,
   new_events: List<Event> = [],
+  waits: List<Wait> = [],
   old_events: List<Event> = [],
 }
-  claim @new_events == @new_builder.emitted()
+  claim @new_events == @new_builder.emitted() and @waits.size == @new_events.size
 
 pub fn Bench.new(trigger: Trigger, hold_ns: Time, take clocks: List<Calibration>) -> Bench {
   old_builder = OldBuilder.open(trigger, hold_ns, clocks)
@@ -43,6 +55,7 @@ pub fn Bench.send(edit self, batch: RawBatch) {
     }
   }
 
+  @waits.append(events.map(event => Wait.for_batch(batch.sensor, batch.arrival - event.span.end)))
   @new_events.append(events)
 
   // The old module has no use for heartbeats, or for reports of silence.
@@ -56,8 +69,14 @@ pub fn Bench.send(edit self, batch: RawBatch) {
 
 // Ends the run.
 pub fn Bench.finish(take self) -> Trial {
-  dropped_pulses = @old_builder.dropped_pulses()
-  @new_events.append(@new_builder.finish())
-  Bench { old_builder, new_events, old_events, .. } = take self
-  Trial { new_events, old_events: old_events + old_builder.finish(), dropped_pulses }
+  furthest_behind = @new_builder.furthest_behind()
+  events = @new_builder.finish()
+  @waits.append(
+    events.map(_ => Wait.until_end(furthest_behind else panic("an event waited for no stream")))
+  )
+  @new_events.append(events)
+
+  Bench { old_builder, new_events, waits, old_events, .. } = take self
+  dropped_pulses = old_builder.dropped_pulses()
+  Trial { new_events, waits, old_events: old_events + old_builder.finish(), dropped_pulses }
 }

@@ -9,7 +9,12 @@ fn three_sensors() -> Bench {
 }
 
 fn batch_of(sensor: Int, reached: Ticks?, readings: [Ticks] = []) -> RawBatch {
-  RawBatch { sensor, pulses: readings.map(ticks => RawPulse { ticks, id: ticks }), reached }
+  RawBatch {
+    arrival: 150,
+    sensor,
+    pulses: readings.map(ticks => RawPulse { ticks, id: ticks }),
+    reached,
+  }
 }
 
 test "a bad batch gets the first reason that fits" {
@@ -37,4 +42,22 @@ test "a refused batch's good pulse is in no event, and makes no other pulse late
   trial = builders.finish()
   expect trial.new_events.map(event => event.span.start) == [100]
   expect trial.old_events == trial.new_events and trial.dropped_pulses == 0
+}
+
+test "an event waits for the batch that brings it out, even one that arrives before its end" {
+  var builders = three_sensors()
+  builders.send(batch_of(0, none, [100, 110]))
+  builders.send(batch_of(2, none))
+  builders.send(batch_of(1, each(119, none)))
+  expect builders.finish().waits == [Wait.for_batch(1, 50), :for_batch(1, -200)]
+}
+
+test "at the end, an event names the first of the active streams that are furthest behind" {
+  var builders = three_sensors()
+  builders.send(batch_of(0, none, [100]))
+
+  // Sensor 2 never speaks, so it's at 0.
+  (reached, behind) = each((100, 1), (101, 2))
+  builders.send(batch_of(1, reached))
+  expect builders.finish().waits == [Wait.until_end(behind)]
 }

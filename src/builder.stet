@@ -2,6 +2,7 @@
 part proofs/builder
 
 import ./coincidence { Trigger }
+import ./detector { Sensor }
 import ./grouper { Event, Grouper, are_events_of }
 import ./merger { Batch, Merger, Progress, end_of_time, is_sorted_between }
 import ./timeline { Pulse, Span }
@@ -70,6 +71,26 @@ pub fn Builder.add(edit self, batch: Batch) -> List<Event> {
   pulses = @merging.add(batch)
   @received = proof_only(@received + batch.pulses)
   @grouping.advance(pulses, @merging.horizon)
+}
+
+// The stream is active, none is behind it, and no earlier sensor's is level with it.
+pub spec fn Builder.is_furthest_behind(self, sensor: Sensor) -> Bool {
+  @streams().get(sensor) is some(:reached(own)) and every other, stream in @streams() {
+    if stream is :reached(time) { own < time or (own == time and sensor <= other) }
+  }
+}
+
+// Returns none if every stream is silent.
+pub fn Builder.furthest_behind(self) -> Sensor? {
+  claim if result is some(sensor) {
+    @is_furthest_behind(sensor)
+  } else {
+    every stream in @streams() { stream is :silent }
+  }
+
+  sensor =
+    try @merging.streams.find_where(stream => stream is :reached(time) and time == @merging.horizon)
+  sensor
 }
 
 // Ends the run, and returns the remaining events.

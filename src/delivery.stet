@@ -33,7 +33,7 @@ pub BatchSizes is Shown, FromText {
 // How far one sensor has come through its readings.
 type Sender { sensor: Sensor, next_pulse: Size = 0, next_heartbeat: Time }
 
-type InTransit { arrival: Int, batch: RawBatch, is_last: Bool }
+type InTransit { batch: RawBatch, is_last: Bool }
 
 // A run's batches, in order of arrival.
 pub type Delivery {
@@ -74,7 +74,7 @@ pub Delivery is Iterator {
 fn BatchSizes.draw(self, edit rng: Rng) -> Int { rng.between(@low, @high) }
 
 fn arrives_first(a: InTransit, b: InTransit) -> Bool {
-  (a.arrival, a.batch.sensor) < (b.arrival, b.batch.sensor)
+  (a.batch.arrival, a.batch.sensor) < (b.batch.arrival, b.batch.sensor)
 }
 
 fn Sender.send(edit self, run: Run, size: Int) -> InTransit {
@@ -86,7 +86,9 @@ fn Sender.send(edit self, run: Run, size: Int) -> InTransit {
   is_last = filled_at is none
   is_silent = is_last and source.silent_at is not none
   now = filled_at else end
+  sent_at = if is_silent { now + silence_report_ns } else { now }
   batch = RawBatch {
+    arrival: sent_at + source.delay_ns,
     sensor: @sensor,
     pulses: source.pulses[first_pulse..@next_pulse].map(pulse => RawPulse {
       ticks: source.ticks_at(pulse.time),
@@ -95,8 +97,7 @@ fn Sender.send(edit self, run: Run, size: Int) -> InTransit {
     reached: if is_silent { none } else { source.ticks_at(now) },
   }
 
-  sent_at = if is_silent { now + silence_report_ns } else { now }
-  InTransit { arrival: sent_at + source.delay_ns, batch, is_last }
+  InTransit { batch, is_last }
 }
 
 // Returns the time of the last reading, or none if the stream ended before there were enough.

@@ -64,7 +64,8 @@ test "a batch arrives after its string's delay, and a report of silence 20 ms la
   delay_ticks = rng.between(1, 1_200_000)  // up to 30 ms
   faults = Faults { late_strings: 2, delay_ns: 25 * delay_ticks, silent_sensors: 2 }
   run = with_true_clocks(Run(Ice { ..noisy, duration_ns: 50_000_000 }, faults, edit rng))
-  arrivals = batches_of(run, 1, 3, rng).map(batch => {
+  batches = batches_of(run, 1, 3, rng)
+  arrivals = batches.map(batch => {
     source = run.sources[batch.sensor]
     sent = batch.reached else source.ticks_at(
       (source.silent_at else panic("only a dead sensor is reported")) + 20_000_000
@@ -73,6 +74,7 @@ test "a batch arrives after its string's delay, and a report of silence 20 ms la
   })
 
   expect arrivals.is_sorted()
+  expect batches.map(batch => batch.arrival / 25) == arrivals
 }
 
 test "a dark sensor's batches take a millisecond for each reading, and have every size in the range" {

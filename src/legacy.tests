@@ -7,7 +7,7 @@ import ./readout { Drift }
 test "a batch's pulses and progress are corrected for offset and drift" {
   clock = Calibration { zero: 1000, drift_ppb: 500 }
   pulses: List<RawPulse> = [RawPulse { ticks: 1004, id: 7 }]
-  raw = RawBatch { sensor: 3, pulses, reached: 40_001_000 }
+  raw = RawBatch { arrival: 0, sensor: 3, pulses, reached: 40_001_000 }
   expected = Batch {
     sensor: 3,
     pulses: [Pulse { time: 100, sensor: 3, id: 7 }],

@@ -32,6 +32,7 @@ data Options {
   window_ns: Time = 300,  // the length of a coincidence window
   min_sensors: SensorCount = 3,  // distinct neighbors that trigger a window
   hold: Period = 10ms,  // how long the old module buffers a pulse
+  events: Bool,  // list the replacement's events, and what each waited for
 }
   where late_strings <= width * width, "--late-strings is more than the detector has",
     silent_sensors <= width * width * levels, "--silent-sensors is more than the detector has"
@@ -98,7 +99,9 @@ fn compare_builders(options: Options) {
       panic("batch sizes changed the replacement's events")
     }
 
-    Console.print("\n{report.describe_trial(outcome, sizes, detector)}")
+    Console.print(
+      "\nBatches of {sizes}\n{report.describe_trial(outcome, detector, options.events)}"
+    )
     earlier_events = outcome.new_events
   }
 }

@@ -88,6 +88,7 @@ test "the command prints what the model gives for the same options" (case: u64) 
   min_sensors = draw.between(1, 6)
   sizes = BatchSizes { low: draw.between(1, 3), high: draw.between(3, 20) }
   seed = draw.between(-1_000_000, 1_000_000)
+  lists_events = draw.chance(0.5)
 
   expect run_with(
     [
@@ -95,6 +96,7 @@ test "the command prints what the model gives for the same options" (case: u64) 
       "--noise-hz {noise_hz} --flash-hz {flash_hz} --silent-sensors {silent_sensors}",
       "--late-strings {late_strings} --delay {delay_us}us --hold {hold_us}us",
       "--window-ns {window_ns} --min-sensors {min_sensors} --batch {sizes.low}-{sizes.high}",
+      if lists_events { "--events" } else { "" },
     ].join(" ")
   ) == 0
 
@@ -103,8 +105,8 @@ test "the command prints what the model gives for the same options" (case: u64) 
   run = Run(setup, Faults { late_strings, delay_ns: 1000 * delay_us, silent_sensors }, edit rng)
   trigger = Trigger { detector, window_ns, min_sensors }
   outcome = model_trial(run, trigger, 1000 * hold_us, sizes, rng)
-  expect Stdout.out
-    == "{report.describe_run(run, detector)}\n\n{report.describe_trial(outcome, sizes, detector)}\n"
+  lines = report.describe_trial(outcome, detector, lists_events)
+  expect Stdout.out == "{report.describe_run(run, detector)}\n\nBatches of {sizes}\n{lines}\n"
 }
 
 // One sensor's pulses make one event. They fit in one batch, so a trial corrects them in one call.

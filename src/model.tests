@@ -1,8 +1,9 @@
 // Slow, plain versions of the rules in README.md. They call none of the code that they check.
+import ./bench { Wait }
 import ./coincidence { Trigger }
 import ./detector { Detector }
 import ./grouper { Event }
-import ./readout { Calibration, RawPulse }
+import ./readout { Calibration, RawBatch, RawPulse }
 import ./timeline { Pulse, Span }
 
 pub fn corrected(clock: Calibration, sensor: Int, pulse: RawPulse) -> Pulse {
@@ -53,4 +54,33 @@ pub fn kept_pulses(batches: [List<Pulse>], hold_ns: Int) -> List<Pulse> {
   }
 
   kept
+}
+
+// An event comes out once every active stream is more than a window past its end.
+pub fn waits(
+  all_events: [Event],
+  window: Int,
+  clocks: [Calibration],
+  batches: [RawBatch],
+) -> List<Wait> {
+  var active = Map.of_pairs(List.filled_by(clocks.size, sensor => (sensor, 0)))
+  var found = List<Wait>()
+  for RawBatch { arrival, sensor, reached, .. } in batches {
+    if reached is some(ticks) {
+      active[sensor] = corrected(clocks[sensor], sensor, RawPulse { ticks, id: 0 }).time
+    } else {
+      active.retain((other, _) => other != sensor)
+    }
+
+    while all_events.get(found.size) is some(event)
+        and active.all((_, time) => event.span.end + window < time) {
+      found.push(:for_batch(sensor, arrival - event.span.end))
+    }
+  }
+
+  if active.map((sensor, time) => (time, sensor)).min() is some((_, sensor)) {
+    found.grow_to(all_events.size, :until_end(sensor))
+  }
+
+  found
 }

@@ -1,5 +1,6 @@
 // What a sensor sends, timed by its own clock.
 import ./detector { Sensor }
+import ./timeline { Time }
 
 pub const tick_ns = 25
 
@@ -14,6 +15,7 @@ pub data Calibration {
 pub data RawPulse { ticks: Ticks, id: Size }
 
 pub data RawBatch {
+  arrival: Time,  // when the builders get it, on the clock that the whole detector shares
   sensor: Sensor,
   pulses: List<RawPulse>,
   reached: Ticks?,  // Every earlier pulse has been sent. It's none if the sensor has fallen silent.

@@ -1,8 +1,8 @@
 // Words the comparison for the person who ran it.
-import ./bench { Trial }
+import ./bench { Trial, Wait }
 import ./comparison { Finding, Verdict, compare }
-import ./delivery { BatchSizes }
 import ./detector { Detector, Sensor }
+import ./grouper { Event }
 import ./simulation { Run }
 import ./timeline { Pulse, Span }
 
@@ -20,13 +20,13 @@ pub fn describe_run(run: Run, detector: Detector) -> Text {
     """
 }
 
-pub fn describe_trial(trial: Trial, sizes: BatchSizes, detector: Detector) -> Text {
+// A trial's indented lines, which go below its heading.
+pub fn describe_trial(trial: Trial, detector: Detector, lists_events: Bool) -> Text {
   findings = compare(trial.new_events, trial.old_events)
   totals = Verdict.all.map(
     verdict => "{findings.count(finding => finding.verdict == verdict)} {verdict.name}"
   )
   var lines: List<Text> = [
-    "Batches of {sizes}",
     "  replacement: {count(trial.new_events.size, "event")}",
     "  old module:  {count(trial.old_events.size, "event")}, {count(trial.dropped_pulses, "late pulse")} dropped",
     "  {totals.join(", ")}",
@@ -35,14 +35,26 @@ pub fn describe_trial(trial: Trial, sizes: BatchSizes, detector: Detector) -> Te
     if finding.verdict is not :same { lines.append(describe_finding(finding, detector)) }
   }
 
+  if lists_events {
+    for at, event in trial.new_events {
+      lines.push("  event: {event_summary(event)}, {describe_wait(trial.waits[at], detector)}")
+      lines.push("    {listed(event.pulses.map(pulse => pulse_name(pulse, event.span, detector)))}")
+    }
+  }
+
   lines.join("\n")
+}
+
+fn describe_wait(wait: Wait, detector: Detector) -> Text {
+  match wait {
+    :for_batch(sensor, ns) => "waited {ns.with_commas()} ns for {sensor_name(sensor, detector)}"
+    :until_end(sensor) => "waited until the end for {sensor_name(sensor, detector)}"
+  }
 }
 
 fn describe_finding(finding: Finding, detector: Detector) -> List<Text> {
   event = finding.event
-  var lines: List<Text> = [
-    "  {finding.verdict.name}: {span_name(event.span)}, {count(event.pulses.size, "pulse")}",
-  ]
+  var lines: List<Text> = ["  {finding.verdict.name}: {event_summary(event)}"]
   for span in finding.matches { lines.push("    old event {span_name(span)}") }
   for (label, pulses) in [("missing", finding.missing), ("added", finding.added)] {
     names = pulses.map(pulse => pulse_name(pulse, event.span, detector))
@@ -50,6 +62,10 @@ fn describe_finding(finding: Finding, detector: Detector) -> List<Text> {
   }
 
   lines
+}
+
+fn event_summary(event: Event) -> Text {
+  "{span_name(event.span)}, {count(event.pulses.size, "pulse")}"
 }
 
 // As in 3:17+250, which is string 3, level 17, 250 ns after the event's start.

@@ -12,28 +12,47 @@ test "each kind of difference is listed, and events that are the same are only c
   p = List.filled_by(10, id => Pulse { time: 500 * id, sensor: id, id })
   outcome = Trial {
     new_events: [p[0..1], p[1..2], p[2..5], p[6..8]].map(event_of),
+    waits: List.filled(4, Wait.until_end(0)),
     old_events: [p[0..1], p[2..3], p[4..5], p[5..7], p[8..10]].map(event_of),
     dropped_pulses: 3,
   }
 
-  expect describe_trial(outcome, BatchSizes { low: 1, high: 4 }, Detector { width: 2, levels: 3 })
-    == """
-      Batches of 1-4
-        replacement: 4 events
-        old module:  5 events, 3 late pulses dropped
-        1 same, 1 lost, 1 split, 1 changed, 1 extra
-        lost: 500 to 510 ns, 1 pulse
-          missing 0:1+0
-        split: 1,000 to 2,010 ns, 3 pulses
-          old event 1,000 to 1,010 ns
-          old event 2,000 to 2,010 ns
-          missing 1:0+500
-        changed: 3,000 to 3,510 ns, 2 pulses
-          old event 2,500 to 3,010 ns
-          missing 2:1+500
-          added 1:2-500
-        extra: 4,000 to 4,510 ns, 2 pulses
-      """
+  expect describe_trial(outcome, Detector { width: 2, levels: 3 }, lists_events: false) == """
+      replacement: 4 events
+      old module:  5 events, 3 late pulses dropped
+      1 same, 1 lost, 1 split, 1 changed, 1 extra
+      lost: 500 to 510 ns, 1 pulse
+        missing 0:1+0
+      split: 1,000 to 2,010 ns, 3 pulses
+        old event 1,000 to 1,010 ns
+        old event 2,000 to 2,010 ns
+        missing 1:0+500
+      changed: 3,000 to 3,510 ns, 2 pulses
+        old event 2,500 to 3,010 ns
+        missing 2:1+500
+        added 1:2-500
+      extra: 4,000 to 4,510 ns, 2 pulses
+    """
+}
+
+test "events are listed last, each with its wait and its pulses" {
+  p = List.filled_by(4, id => Pulse { time: 1500 * id, sensor: id, id })
+  new_events = [p[0..2], p[2..3], p[3..4]].map(event_of)
+  waits: List<Wait> = [:for_batch(5, 8600), :for_batch(0, -2010), :until_end(11)]
+  outcome = Trial { new_events, waits, old_events: new_events[..2], dropped_pulses: 1 }
+  expect describe_trial(outcome, Detector { width: 2, levels: 3 }, lists_events: true) == """
+      replacement: 3 events
+      old module:  2 events, 1 late pulse dropped
+      2 same, 1 lost, 0 split, 0 changed, 0 extra
+      lost: 4,500 to 4,510 ns, 1 pulse
+        missing 1:0+0
+      event: 0 to 1,510 ns, 2 pulses, waited 8,600 ns for 1:2
+        0:0+0 0:1+1500
+      event: 3,000 to 3,010 ns, 1 pulse, waited -2,010 ns for 0:0
+        0:2+0
+      event: 4,500 to 4,510 ns, 1 pulse, waited until the end for 3:2
+        1:0+0
+    """
 }
 
 fn model_span(span: Span) -> Text { "{span.start.with_commas()} to {span.end.with_commas()} ns" }
@@ -62,9 +81,10 @@ test "every difference is listed in full, and the totals count them" (seed: u64)
   }
 
   [same, lost, split, changed, extra] = counts
-  outcome = Trial { new_events, old_events, dropped_pulses: 0 }
-  text = describe_trial(outcome, BatchSizes { low: 1, high: 1 }, Detector { width: 2, levels: 3 })
-  expect text.lines()[3..].join("\n")
+  waits = new_events.map(_ => Wait.until_end(0))
+  outcome = Trial { new_events, waits, old_events, dropped_pulses: 0 }
+  text = describe_trial(outcome, Detector { width: 2, levels: 3 }, lists_events: false)
+  expect text.lines()[2..].join("\n")
     == "  {same} same, {lost} lost, {split} split, {changed} changed, {extra} extra{listing}"
 }
 

@@ -58,7 +58,7 @@ test "batch sizes change the old module's events, and not the replacement's" {
 }
 
 // The replacement's events are worked out from what the sensors saw, with no batches at all. The
-// old module's depend on the order of arrival, so they use the real delivery.
+// old module's, and the waits, depend on the order of arrival, so they use the real delivery.
 pub fn model_trial(
   run: Run,
   trigger: Trigger,
@@ -71,14 +71,17 @@ pub fn model_trial(
     model.corrected(source.clock, pulse.sensor, raw)
   }))
 
-  batches = Delivery(run, sizes, rng).map(batch => {
+  sent = Delivery(run, sizes, rng).list()
+  batches = sent.map(batch => {
     clock = run.sources[batch.sensor].clock
     batch.pulses.map(pulse => model.corrected(clock, batch.sensor, pulse))
   })
 
   kept = model.kept_pulses(batches, hold_ns)
+  new_events = model.events(trigger, seen)
   Trial {
-    new_events: model.events(trigger, seen),
+    new_events,
+    waits: model.waits(new_events, trigger.window_ns, run.clocks(), sent),
     old_events: model.events(trigger, kept),
     dropped_pulses: seen.size - kept.size,
   }
@@ -101,6 +104,7 @@ fn checked_lossy_trial(seed: u64) -> Trial {
   expected = model_trial(run, trigger, hold_ns, sizes, rng)
   trial = run_trial(run, trigger, hold_ns, sizes, rng)
   expect trial.new_events == expected.new_events
+  expect trial.waits == expected.waits
   expect trial.old_events == expected.old_events
   expect trial.dropped_pulses == expected.dropped_pulses
   trial
