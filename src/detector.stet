@@ -32,6 +32,21 @@ pub fn Detector.sensor_at(self, place: Place) -> Sensor {
   (place.row * @width + place.column) * @levels + place.level
 }
 
+// As in 4:14, which is string 4, level 14.
+pub fn Detector.sensor_name(self, sensor: Sensor) -> Text {
+  "{@string_of(sensor)}:{@place(sensor).level}"
+}
+
+// Returns none unless the name is that of a sensor in this detector.
+pub fn Detector.sensor_named(self, name: [u8]) -> Sensor? {
+  claim if result is some(sensor) { sensor < @sensor_count() }
+
+  (first, second) = name.cut(':')
+  string = try first.parse_digits(10)
+  level = try (try second).parse_digits(10)
+  if string < @string_count() and level < @levels { string * @levels + level } else { none }
+}
+
 // A sensor counts as one of its own neighbors.
 pub fn Detector.are_neighbors(self, first: Sensor, second: Sensor) -> Bool {
   a = @place(first)

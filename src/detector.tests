@@ -29,3 +29,13 @@ test "a sensor's list of neighbors has each of them once" {
   sensor = each(0..90)
   expect grid.neighbors(sensor).map(other => Int(other)) == neighbors_of(sensor)
 }
+
+test "a sensor is found by its name, and no other name finds one" {
+  detector = Detector { width: 2, levels: 3 }
+  for sensor in 0..12 {
+    expect detector.sensor_named(detector.sensor_name(sensor)) == sensor
+  }
+
+  expect detector.sensor_named(each("4:0", "0:3", "1", "1:", ":1", "1:1:1", "-1:4", "1:-1")) is none
+  expect Detector { width: 1000, levels: 1000 }.sensor_named("999999:999") == 999_999_999
+}

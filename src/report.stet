@@ -1,7 +1,7 @@
 // Words the comparison for the person who ran it.
 import ./bench { Trial, Wait }
 import ./comparison { Finding, Verdict, compare }
-import ./detector { Detector, Sensor }
+import ./detector { Detector }
 import ./grouper { Event }
 import ./simulation { Run }
 import ./timeline { Pulse, Span }
@@ -10,7 +10,7 @@ pub fn describe_run(run: Run, detector: Detector) -> Text {
   var late = Set<Text>(), silent = List<Text>()
   for sensor, source in run.sources {
     if source.delay_ns > 0 { late.add("{detector.string_of(sensor)}") }
-    if source.silent_at is not none { silent.push(sensor_name(sensor, detector)) }
+    if source.silent_at is not none { silent.push(detector.sensor_name(sensor)) }
   }
 
   """
@@ -47,8 +47,8 @@ pub fn describe_trial(trial: Trial, detector: Detector, lists_events: Bool) -> T
 
 fn describe_wait(wait: Wait, detector: Detector) -> Text {
   match wait {
-    :for_batch(sensor, ns) => "waited {ns.with_commas()} ns for {sensor_name(sensor, detector)}"
-    :until_end(sensor) => "waited until the end for {sensor_name(sensor, detector)}"
+    :for_batch(sensor, ns) => "waited {ns.with_commas()} ns for {detector.sensor_name(sensor)}"
+    :until_end(sensor) => "waited until the end for {detector.sensor_name(sensor)}"
   }
 }
 
@@ -71,11 +71,7 @@ fn event_summary(event: Event) -> Text {
 // As in 3:17+250, which is string 3, level 17, 250 ns after the event's start.
 fn pulse_name(pulse: Pulse, event: Span, detector: Detector) -> Text {
   offset = pulse.time - event.start
-  "{sensor_name(pulse.sensor, detector)}{if offset < 0 { "" } else { "+" }}{offset}"
-}
-
-fn sensor_name(sensor: Sensor, detector: Detector) -> Text {
-  "{detector.string_of(sensor)}:{detector.place(sensor).level}"
+  "{detector.sensor_name(pulse.sensor)}{if offset < 0 { "" } else { "+" }}{offset}"
 }
 
 fn span_name(span: Span) -> Text { "{span.start.with_commas()} to {span.end.with_commas()} ns" }
