@@ -1,0 +1,122 @@
+// These tests call the real C code.
+import random { Rng }
+import system { FakeDisk }
+import ./detector { Detector }
+import ./model
+import ./readout { Calibration, RawBatch, RawPulse }
+
+with Fs, Disk, FileInfo, FileControl = FakeDisk.new()
+
+const one_string = Detector { width: 1, levels: 4 }
+const first_batch_line = 6
+
+type Case { trigger: Trigger, hold_ns: Time, clocks: List<Calibration>, batches: List<RawBatch> }
+
+// Time moves on, but any reading may be a little behind or well ahead, so many batches are bad.
+fn random_case(edit rng: Rng) -> Case {
+  clocks = List.filled_by(4, _ => Calibration {
+    zero: rng.between(10, 1000),
+    drift_ppb: 1_000_000 * rng.between(-1, 1),
+  })
+
+  lag_ticks = rng.between(-20, 20)  // A negative lag makes for negative waits.
+  var batches = List<RawBatch>(), now = 0, next_id = 0
+  for _ in 0..rng.below(60) {
+    now += rng.below(3)
+    sensor = rng.below(4)
+    ticks = clocks[sensor].zero + now
+    pulses = List.filled_by(rng.below(3), at => RawPulse {
+      ticks: ticks + rng.between(-4, 8),
+      id: next_id + at,
+    })
+
+    reached = if rng.chance(0.05) { none } else { ticks + rng.between(-4, 4) }
+    next_id += pulses.size
+    batches.push(RawBatch { arrival: 25 * max(now + lag_ticks, 0), sensor, pulses, reached })
+  }
+
+  trigger = Trigger {
+    detector: one_string,
+    window_ns: 25 * rng.below(4),
+    min_sensors: rng.between(1, 3),
+  }
+
+  Case { trigger, hold_ns: rng.below(300), clocks, batches }
+}
+
+fn Case.replay(self) -> (Tally, Trial) {
+  var text = "detector 1 4\n"
+  for sensor, clock in @clocks {
+    text.add("clock 0:{sensor} {clock.zero} {clock.drift_ppb}\n")
+  }
+
+  for batch in @batches {
+    reached = batch.reached.map(ticks => "{ticks}") else "silent"
+    readings = batch.pulses.map(pulse => "{pulse.ticks}").join(" ")
+    text.add("batch {batch.arrival} 0:{batch.sensor} {reached} {readings}\n")
+  }
+
+  Fs.files["run.txt"] = concat([text, "end\n"])
+  replay_trial(Recording.open("run.txt"), @trigger, @hold_ns)
+}
+
+// This compares ticks, as README.md does, where the code compares corrected times.
+fn model_refusal(batch: RawBatch, zero: Int, accepted: [RawBatch]) -> BadBatch? {
+  var readings = batch.pulses.map(pulse => pulse.ticks)
+  if batch.reached is some(ticks) { readings.push(ticks) }
+  if readings.any(ticks => ticks < zero) { return :before_the_run }
+
+  previous = try accepted.last_where(other => other.sensor == batch.sensor)
+  promised = previous.reached else return :already_silent
+  if readings.any(ticks => ticks < promised) { :went_backward } else { none }
+}
+
+fn Case.model_replay(self) -> (Tally, Trial) {
+  var accepted = List<RawBatch>(), refused = List<RefusedBatch>()
+  for at, batch in @batches {
+    if model_refusal(batch, @clocks[batch.sensor].zero, accepted) is some(reason) {
+      refused.push(RefusedBatch {
+        line_number: first_batch_line + at,
+        sensor: batch.sensor,
+        reason,
+      })
+    } else {
+      accepted.push(batch)
+    }
+  }
+
+  corrected = accepted.map(
+    batch => batch.pulses.map(pulse => model.corrected(@clocks[batch.sensor], batch.sensor, pulse))
+  )
+  seen = corrected.flat_map(pulses => pulses)
+  kept = model.kept_pulses(corrected, @hold_ns)
+  new_events = model.events(@trigger, seen)
+  trial = Trial {
+    new_events,
+    waits: model.waits(new_events, @trigger.window_ns, @clocks, accepted),
+    old_events: model.events(@trigger, kept),
+    dropped_pulses: seen.size - kept.size,
+  }
+
+  silent_sensors = accepted.filter(batch => batch.reached is none).map(batch => batch.sensor)
+  (Tally { pulses: seen.size, batches: accepted.size, silent_sensors, refused }, trial)
+}
+
+test "a replay gives what the model does, which never shows a builder a bad batch" (seed: u64) {
+  var rng = random.new(seed)
+  case = random_case(edit rng)
+  expect case.replay() == case.model_replay()
+}
+
+test "the drawn recordings have every kind of refusal and wait" {
+  var rng = random.new(1), reasons = Set<BadBatch>(), waits = Set<Int?>()
+  for _ in 0..30 {
+    (tally, trial) = random_case(edit rng).replay()
+    reasons.extend(tally.refused.map(refused => refused.reason))
+    for wait in trial.waits {
+      waits.add(if wait is :for_batch(_, ns) { ns.sign() } else { none })
+    }
+  }
+
+  expect reasons.size == 3 and waits.size == 4
+}
