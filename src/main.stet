@@ -1,10 +1,14 @@
 import cli
+import io
 import random
+import system
 import ./coincidence { SensorCount, Trigger }
 import ./delivery { BatchSizes }
 import ./detector { Detector, Side }
 import ./grouper { Event }
 import ./ice { Hertz, Ice }
+import ./recording { Malformed, Recording }
+import ./replay { replay_trial }
 import ./report
 import ./simulation { Faults, Run, longest_run }
 import ./timeline { Time }
@@ -12,8 +16,8 @@ import ./trial { run_trial }
 
 type Period = Duration where 0s <= it <= longest_run, "must be from 0s to 720h"
 
-// Sends the same simulated pulses to the old event builder and its replacement, and lists the
-// events that differ.
+// Sends the same simulated or recorded pulses to the old event builder and its replacement, and
+// lists the events that differ.
 data Options {
   batches: List<BatchSizes> = [
     BatchSizes { low: 1, high: 1 },
@@ -33,11 +37,16 @@ data Options {
   min_sensors: SensorCount = 3,  // distinct neighbors that trigger a window
   hold: Period = 10ms,  // how long the old module buffers a pulse
   events: Bool,  // list the replacement's events, and what each waited for
+  replay: cli.File?,  // a recording to send, in place of a simulation
 }
-  where late_strings <= width * width, "--late-strings is more than the detector has",
-    silent_sensors <= width * width * levels, "--silent-sensors is more than the detector has"
+  where replay is not none or late_strings <= width * width,
+    "--late-strings is more than the detector has",
+    replay is not none or silent_sensors <= width * width * levels,
+    "--silent-sensors is more than the detector has"
 
 Options is cli.Cli { batches as "--batch SIZES" }
+
+const replay_options = ["--replay", "--window-ns", "--min-sensors", "--hold", "--events"]
 
 fn nanoseconds(period: Period) -> Time { period.micros() * 1000 }
 
@@ -106,8 +115,39 @@ fn compare_builders(options: Options) {
   }
 }
 
+fn compare_on_recording(path: Path, options: Options) {
+  source = Recording.open(path)
+  detector = source.detector
+  trigger = Trigger { detector, window_ns: options.window_ns, min_sensors: options.min_sensors }
+  (tally, outcome) = replay_trial(source, trigger, nanoseconds(options.hold))
+  Console.print(report.describe_replay(tally, detector))
+  Console.print("\nRecorded batches\n{report.describe_trial(outcome, detector, options.events)}")
+}
+
+// Options can't tell a default from the same value that was given, so this reads the arguments.
+// Once they've been parsed, any that starts with two dashes is known not to be a value.
+fn check_replay_options() {
+  for argument in Env.args() {
+    (name, _) = argument.cut('=')
+    if name.starts_with("--") and name != "--" and not replay_options.has(name) {
+      fail cli.invalid("flashes", "{system.unquoted_line(name)} can't be used with --replay")
+    }
+  }
+}
+
 fn main() -> u8 {
   options = cli.read<Options>("flashes") catch e { return cli.report(e) }
-  compare_builders(options)
+  if options.replay is some(file) {
+    check_replay_options() catch e { return cli.report(e) }
+    compare_on_recording(file.path(), options) catch e {
+      return match e {
+        Malformed(fault) => io.report(2, "flashes: {file}: {fault}")
+        io.Error(reason) => io.report(2, "flashes: {reason}")
+      }
+    }
+  } else {
+    compare_builders(options)
+  }
+
   0
 }

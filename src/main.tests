@@ -1,10 +1,11 @@
 // These tests run the real main, with the real C code.
-import system { FakeEnv, FakeLog, FakeStdout }
+import system { FakeDisk, FakeEnv, FakeLog, FakeStdout }
 import ./legacy { Legacy, OldBuilder }
 import ./panics { panic_message }
 import ./trial { model_trial }
 
 with Env = FakeEnv.new(), Log = FakeLog.new(), Stdout, Console = FakeStdout.new()
+with Fs, Disk, FileInfo, FileControl = FakeDisk.new()
 
 fn run_with(arguments: Str) -> u8 {
   Env.arguments = arguments.words().map(word => "{word}")
@@ -131,4 +132,157 @@ test "the command panics if the old module uses a pulse twice" {
   events = try OldBuilder.finish.calls[0].result
   OldBuilder.finish.answer_next(events + events)
   expect panic_message(() => { _ = main() }) == "a pulse was put in events twice"
+}
+
+fn replay_text(text: Str, arguments: Str = "") -> u8 {
+  Fs.files["run.txt"] = copy text.bytes
+  run_with("--replay run.txt {arguments}")
+}
+
+test "a recording's late batch loses the old module an event" {
+  text = """
+    # 0:2 arrives late
+    detector 1 3
+    clock 0:2 3000 0
+    clock 0:0 1000 0
+    clock 0:1 2000 -1000000
+
+    batch 6000 0:1 2200 2042
+    batch 6000 0:0 1200 1200 1040
+    batch 9000 0:2 3200 3044
+    end
+    """
+  expect replay_text(text, "--hold 1us") == 0
+  expect Stdout.out == """
+    Replayed 4 pulses in 3 batches on 3 sensors.
+    Silent sensors: none
+    Refused batches: 0
+
+    Recorded batches
+      replacement: 1 event
+      old module:  0 events, 1 late pulse dropped
+      0 same, 1 lost, 0 split, 0 changed, 0 extra
+      lost: 1,000 to 1,300 ns, 3 pulses
+        missing 0:0+0 0:1+48 0:2+100
+
+    """
+}
+
+test "a replay's events wait for a heartbeat, a report of silence and the run's end" {
+  text = """
+    detector 1 3
+    clock 0:0 0 0
+    clock 0:1 0 0
+    clock 0:2 0 0
+    batch 6000 0:1 208 5 81 201
+    batch 6000 0:0 208 4 4 80 200
+    batch 7000 0:2 12
+    batch 8000 0:2 13
+    batch 20000 0:2 silent
+    end
+    """
+  expect replay_text(text, "--window-ns 100 --min-sensors 2 --events") == 0
+  expect Stdout.out == """
+    Replayed 7 pulses in 5 batches on 3 sensors.
+    Silent sensors: 0:2
+    Refused batches: 0
+
+    Recorded batches
+      replacement: 3 events
+      old module:  3 events, 0 late pulses dropped
+      3 same, 0 lost, 0 split, 0 changed, 0 extra
+      event: 100 to 200 ns, 3 pulses, waited 7,800 ns for 0:2
+        0:0+0 0:0+0 0:1+25
+      event: 2,000 to 2,100 ns, 2 pulses, waited 17,900 ns for 0:2
+        0:0+0 0:1+25
+      event: 5,000 to 5,100 ns, 2 pulses, waited until the end for 0:0
+        0:0+0 0:1+25
+
+    """
+}
+
+test "a replay lists each bad batch, and goes on without it" {
+  text = """
+    detector 1 3
+    clock 0:0 100 0
+    clock 0:1 100 0
+    clock 0:2 100 0
+    # a hub misbehaves
+    batch 1000 0:0 120 104
+    batch 2000 0:0 120 104
+    batch 3000 0:1 9000 8000 99
+    batch 4000 0:2 silent 106
+    batch 5000 0:2 130 107
+    batch 6000 0:2 50
+    batch 7000 0:0 119 8000
+    batch 9000 0:1 130 105
+    end
+    """
+  expect replay_text(text, "--hold 1us --events") == 0
+  expect Stdout.out == """
+    Replayed 3 pulses in 3 batches on 3 sensors.
+    Silent sensors: 0:2
+    Refused batches: 5
+      line 7: 0:0 went backward
+      line 8: 0:1 before the run
+      line 10: 0:2 already silent
+      line 11: 0:2 before the run
+      line 12: 0:0 went backward
+
+    Recorded batches
+      replacement: 1 event
+      old module:  1 event, 0 late pulses dropped
+      1 same, 0 lost, 0 split, 0 changed, 0 extra
+      event: 100 to 400 ns, 3 pulses, waited until the end for 0:0
+        0:0+0 0:1+25 0:2+50
+
+    """
+}
+
+const three_clocks = "detector 1 3\nclock 0:0 0 0\nclock 0:1 0 0\nclock 0:2 0 0\n"
+
+test "a replay's nouns are singular only for 1" {
+  (batches, counts) = each(("", "0 pulses in 0 batches"), ("batch 0 0:0 0 0", "1 pulse in 1 batch"))
+  expect replay_text("detector 1 1\nclock 0:0 0 0\n{batches}\nend") == 0
+  expect Stdout.out.starts_with("Replayed {counts} on 1 sensor.\n")
+}
+
+test "silent sensors are in order, and a count has commas but a line number doesn't" {
+  batches = "batch 0 0:2 silent\n" + "batch 0 0:0 silent\n".repeat(1001)
+  expect replay_text("{three_clocks}{batches}end") == 0
+  expect Stdout.out.starts_with(
+    "Replayed 0 pulses in 2 batches on 3 sensors.\nSilent sensors: 0:0 0:2\nRefused batches: 1,000\n"
+  )
+  expect Stdout.out.contains("\n  line 1006: 0:0 already silent\n\n")
+}
+
+test "a malformed recording gives no report, and its file and fault are named" {
+  (rest, message) = each(
+    ("batch 1999 0:1 40 5\nend\n", "line 6: it arrives before the last batch"),
+    ("", "ends too soon: missing `end`"),
+  )
+  expect replay_text("{three_clocks}batch 2000 0:0 40 4\n{rest}") == 2
+  expect Stdout.out.is_empty() and Log.lines == ["flashes: run.txt: {message}"]
+}
+
+test "a recording that can't be read is named" {
+  expect run_with("--replay absent.txt") == 2
+  expect Stdout.out.is_empty() and Log.lines[0].contains("absent.txt")
+}
+
+test "a replay refuses a simulation's options by name, even with their default values" {
+  (option, value) = each(
+    ("--batch", "1"),
+    ("--seed", "1"),
+    ("--duration", "100ms"),
+    ("--width", "1"),
+    ("--levels", "20"),
+    ("--noise-hz", "500"),
+    ("--flash-hz", "200"),
+    ("--late-strings", "3"),
+    ("--delay", "8ms"),
+    ("--silent-sensors", "999"),
+  )
+  expect replay_text("{three_clocks}end\n", option + each(" ", "=") + value) == 2
+  expect Stdout.out.is_empty() and Log.lines[0].contains("{option} can't be used with --replay")
 }

@@ -1,5 +1,6 @@
 // A run's clocks and batches as a text file. README.md gives the format.
 import io
+import system
 import ./detector { Detector, Sensor, Side }
 import ./readout { Calibration, Drift, RawBatch, RawPulse, Ticks }
 import ./timeline { Time }
@@ -10,11 +11,12 @@ pub data Malformed {
 }
 
 pub Malformed is Shown {
-  fn text(self) -> Text {
+  fn text(self) -> LogLine {
+    problem = system.unquoted_line(@problem)
     if @line_number is some(number) {
-      "line {number}: {@problem}"
+      "line {number}: {problem}"
     } else {
-      "ends too soon: {@problem}"
+      "ends too soon: {problem}"
     }
   }
 }

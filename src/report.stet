@@ -3,6 +3,7 @@ import ./bench { Trial, Wait }
 import ./comparison { Finding, Verdict, compare }
 import ./detector { Detector }
 import ./grouper { Event }
+import ./replay { RefusedBatch, Tally }
 import ./simulation { Run }
 import ./timeline { Pulse, Span }
 
@@ -18,6 +19,22 @@ pub fn describe_run(run: Run, detector: Detector) -> Text {
     Late strings: {listed(late.keys())}
     Silent sensors: {listed(silent)}
     """
+}
+
+pub fn describe_replay(tally: Tally, detector: Detector) -> Text {
+  batches = tally.batches.with_noun("batch", "batches")
+  sensors = count(detector.sensor_count(), "sensor")
+  silent = tally.silent_sensors.sorted().map(sensor => detector.sensor_name(sensor))
+  var lines: List<Text> = [
+    "Replayed {count(tally.pulses, "pulse")} in {batches} on {sensors}.",
+    "Silent sensors: {listed(silent)}",
+    "Refused batches: {tally.refused.size.with_commas()}",
+  ]
+  for RefusedBatch { line_number, sensor, reason } in tally.refused {
+    lines.push("  line {line_number}: {detector.sensor_name(sensor)} {reason.description}")
+  }
+
+  lines.join("\n")
 }
 
 // A trial's indented lines, which go below its heading.
