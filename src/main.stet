@@ -3,7 +3,7 @@ import io
 import random
 import system
 import ./coincidence { SensorCount, Trigger }
-import ./delivery { BatchSizes }
+import ./delivery { BatchSizes, Delivery }
 import ./detector { Detector, Side }
 import ./grouper { Event }
 import ./ice { Hertz, Ice }
@@ -37,12 +37,14 @@ data Options {
   min_sensors: SensorCount = 3,  // distinct neighbors that trigger a window
   hold: Period = 10ms,  // how long the old module buffers a pulse
   events: Bool,  // list the replacement's events, and what each waited for
+  save: cli.File?,  // where to write the recording of the one --batch
   replay: cli.File?,  // a recording to send, in place of a simulation
 }
   where replay is not none or late_strings <= width * width,
     "--late-strings is more than the detector has",
     replay is not none or silent_sensors <= width * width * levels,
-    "--silent-sensors is more than the detector has"
+    "--silent-sensors is more than the detector has",
+    replay is not none or save is none or batches.size == 1, "--save needs exactly one --batch"
 
 Options is cli.Cli { batches as "--batch SIZES" }
 
@@ -71,7 +73,8 @@ fn compare_builders(options: Options) {
   }
 
   claim before run_trial(_, _, _, sizes, _) { options.batches.get(run_trial.calls.size) == sizes }
-  claim run_trial.calls.size == options.batches.size
+  claim if succeeds { run_trial.calls.size == options.batches.size }
+  claim if fails { recording.save failed _ }
 
   // Every trial is of the one run that was simulated.
   claim Run.new.calls.size == 1
@@ -96,6 +99,11 @@ fn compare_builders(options: Options) {
 
   var rng = random.new(options.seed)
   run = Run(setup, faults, edit rng)
+  if options.save is some(file) {
+    // The trial will deliver the same batches again. Saving first means a failure prints no report.
+    recording.save(file.path(), detector, run.clocks(), Delivery(run, options.batches[0], rng))
+  }
+
   Console.print(report.describe_run(run, detector))
 
   var earlier_events: List<Event>? = none
@@ -146,7 +154,7 @@ fn main() -> u8 {
       }
     }
   } else {
-    compare_builders(options)
+    compare_builders(options) catch e { return io.report(2, "flashes: {e}") }
   }
 
   0

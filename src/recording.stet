@@ -5,6 +5,31 @@ import ./detector { Detector, Sensor, Side }
 import ./readout { Calibration, Drift, RawBatch, RawPulse, Ticks }
 import ./timeline { Time }
 
+// If this fails, any earlier file is left as it was.
+pub fn save<Batches: Iterator of RawBatch>(
+  path: Path,
+  detector: Detector,
+  clocks: [Calibration],
+  take batches: Batches,
+) {
+  io.save_or_print(path, add => {
+    add("detector {detector.width} {detector.levels}\n")
+    for sensor, clock in clocks {
+      add("clock {detector.sensor_name(sensor)} {clock.zero} {clock.drift_ppb}\n")
+    }
+
+    while batches.next() is some(batch) { add(batch_line(batch, detector)) }
+    add("end\n")
+  })
+}
+
+fn batch_line(batch: RawBatch, detector: Detector) -> Text {
+  var line = "batch {batch.arrival} {detector.sensor_name(batch.sensor)} "
+  if batch.reached is some(ticks) { line.add_int(ticks) } else { line.add("silent") }
+  for pulse in batch.pulses { line.add(" {pulse.ticks}") }
+  line + "\n"
+}
+
 pub data Malformed {
   line_number: Size?,  // It's none if the file ends too soon.
   problem: Text,

@@ -117,3 +117,31 @@ test "a damaged byte causes no panic, and no earlier line is blamed" (position: 
     expect number > text[..at].count(other => other == '\n')
   }
 }
+
+type Listed { batches: List<RawBatch> }
+
+Listed is Iterator {
+  fn next(edit self) -> RawBatch? {
+    if @batches.is_empty() { none } else { @batches.remove(0) }
+  }
+}
+
+test "any clocks and batches that are saved are read back" (
+  clocks: [Calibration; 12],
+  drawn: List<RawBatch>,
+) {
+  var batches = drawn.sorted_by(batch => batch.arrival), id = 0
+  for edit batch in batches {
+    batch.sensor %= 12
+    for edit pulse in batch.pulses {
+      pulse.id = id
+      id += 1
+    }
+  }
+
+  detector = Detector { width: 2, levels: 3 }
+  save("run.txt", detector, clocks, Listed { batches })
+  recording = Recording.open("run.txt")
+  expect recording.detector == detector and recording.clocks == clocks
+  expect recording.map(recorded => recorded.batch) == batches
+}
