@@ -46,7 +46,9 @@ data Options {
     "--silent-sensors is more than the detector has",
     replay is not none or save is none or batches.size == 1, "--save needs exactly one --batch"
 
-Options is cli.Cli { batches as "--batch SIZES" }
+Options is cli.Cli {
+  batches as "--batch SIZES", save as "--save FILE", replay as "--replay FILE"
+}
 
 const replay_options = ["--replay", "--window-ns", "--min-sensors", "--hold", "--events"]
 
