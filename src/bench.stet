@@ -4,8 +4,8 @@ import ./coincidence { Trigger }
 import ./detector { Sensor }
 import ./grouper { Event }
 import ./legacy { OldBuilder, correct_batch }
-import ./readout { Calibration, RawBatch }
-import ./timeline { Time }
+import ./readout { Calibration, RawBatch, RawPulse }
+import ./timeline { Pulse, Time }
 
 // What brought one of the replacement's events out.
 pub type Wait =
@@ -33,10 +33,25 @@ pub type Bench {
   new_events: List<Event> = [],
   waits: List<Wait> = [],
   old_events: List<Event> = [],
+  pub readonly accepted: ProofOnly<List<RawBatch>> = proof_only([]),
 }
+  claim are_pulses_of(@new_builder.received, @accepted)
   claim @new_events == @new_builder.emitted() and @waits.size == @new_events.size
 
-pub fn Bench.new(trigger: Trigger, hold_ns: Time, take clocks: List<Calibration>) -> Bench {
+pub spec fn are_pulses_of(pulses: [Pulse], batches: [RawBatch]) -> Bool {
+  pulses.map(pulse => (pulse.sensor, pulse.id))
+    == batches.flat_map(batch => batch.pulses.map(pulse => (batch.sensor, pulse.id)))
+}
+
+// What the old module should be given for these batches.
+pub spec fn with_pulses(batches: [RawBatch]) -> [(Sensor, List<RawPulse>)] {
+  batches.filter(batch => batch.pulses.size > 0).map(batch => (batch.sensor, batch.pulses))
+}
+
+pub fn Bench.new(trigger: Trigger, hold_ns: Time, clocks: [Calibration]) -> Bench {
+  claim result.clocks == clocks and result.new_builder.trigger() == trigger
+  claim result.accepted.size == 0
+
   old_builder = OldBuilder.open(trigger, hold_ns, clocks)
   Bench { clocks, new_builder: Builder(trigger), old_builder }
 }
@@ -44,6 +59,29 @@ pub fn Bench.new(trigger: Trigger, hold_ns: Time, take clocks: List<Calibration>
 // The batch has to be from one of the detector's sensors. Fails with a BadBatch if it's refused.
 pub fn Bench.send(edit self, batch: RawBatch) {
   claim if fails { identical(self, old self) and OldBuilder.add never called }
+  claim (fails BadBatch.before_the_run) == (correct_batch failed _)
+  claim every correct_batch returned timed {
+    streams = (old self).new_builder.streams()
+    succeeds == timed.follows(streams)
+      and (fails BadBatch.already_silent) == (streams.get(batch.sensor) is some(:silent))
+  }
+
+  claim @clocks == old @clocks and @new_builder.trigger() == (old self).new_builder.trigger()
+  claim if succeeds { @accepted == old @accepted + [batch] }
+  claim if succeeds {
+    OldBuilder.add.calls.map(call => (call.args.sensor, call.args.pulses)) == with_pulses([batch])
+  }
+
+  // The events that come out now waited for this batch.
+  claim every at, event in @new_events {
+    if at < (old @waits).size {
+      @waits[at] == (old @waits)[at]
+    } else {
+      @waits[at] is :for_batch(sensor, ns)
+        and sensor == batch.sensor
+        and event.span.end + ns == batch.arrival
+    }
+  }
 
   // The old module can't take a pulse back, so it only gets what the replacement has accepted.
   corrected = correct_batch(@clocks[batch.sensor], batch) catch _ { fail BadBatch.before_the_run }
@@ -57,6 +95,7 @@ pub fn Bench.send(edit self, batch: RawBatch) {
 
   @waits.append(events.map(event => Wait.for_batch(batch.sensor, batch.arrival - event.span.end)))
   @new_events.append(events)
+  @accepted = proof_only(@accepted + [batch])
 
   // The old module has no use for heartbeats, or for reports of silence.
   if batch.pulses.is_empty() { return }
@@ -69,6 +108,22 @@ pub fn Bench.send(edit self, batch: RawBatch) {
 
 // Ends the run.
 pub fn Bench.finish(take self) -> Trial {
+  claim any finished: Builder {
+    finished.is_finished()
+      and finished.trigger() == (old self).new_builder.trigger()
+      and finished.received == (old self).new_builder.received
+      and finished.emitted() == result.new_events
+  }
+
+  claim result.waits.size == result.new_events.size
+  claim every at, wait in result.waits {
+    if at < (old @waits).size {
+      wait == (old @waits)[at]
+    } else {
+      wait is :until_end(sensor) and (old self).new_builder.is_furthest_behind(sensor)
+    }
+  }
+
   furthest_behind = @new_builder.furthest_behind()
   events = @new_builder.finish()
   @waits.append(

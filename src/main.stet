@@ -84,6 +84,8 @@ fn compare_builders(options: Options) {
     last Run.new returned simulated and simulated == tried
   }
 
+  claim if options.save is none { recording.save never called }
+
   detector = Detector { width: options.width, levels: options.levels }
   trigger = Trigger { detector, window_ns: options.window_ns, min_sensors: options.min_sensors }
   setup = Ice {
@@ -126,6 +128,15 @@ fn compare_builders(options: Options) {
 }
 
 fn compare_on_recording(path: Path, options: Options) {
+  claim before replay_trial(_, rule, hold_ns) {
+    rule.window_ns == options.window_ns
+      and rule.min_sensors == options.min_sensors
+      and hold_ns == options.hold.micros() * 1000
+  }
+
+  // A recording may turn out to be malformed at its very last line.
+  claim if fails { Console.print never called }
+
   source = Recording.open(path)
   detector = source.detector
   trigger = Trigger { detector, window_ns: options.window_ns, min_sensors: options.min_sensors }

@@ -1,22 +1,17 @@
 // Sends the same batches to the old module and to its replacement.
 import random { Rng }
-import ./bench { Bench, Trial }
+import ./bench { Bench, Trial, are_pulses_of }
 import ./builder { Builder }
 import ./coincidence { Trigger }
 import ./delivery { BatchSizes, Delivery }
 import ./legacy { OldBuilder, correct_batch }
 import ./readout { RawBatch }
 import ./simulation { Run }
-import ./timeline { Pulse, Time }
+import ./timeline { Time }
 
 // The batches that have arrived so far in a trial.
 spec fn delivered() -> [RawBatch] {
   Delivery.next.calls.filter_map(call => call.result else none)
-}
-
-spec fn are_pulses_of(pulses: [Pulse], batches: [RawBatch]) -> Bool {
-  pulses.map(pulse => (pulse.sensor, pulse.id))
-    == batches.flat_map(batch => batch.pulses.map(pulse => (batch.sensor, pulse.id)))
 }
 
 pub fn run_trial(run: Run, trigger: Trigger, hold_ns: Time, sizes: BatchSizes, rng: Rng) -> Trial {
@@ -56,7 +51,7 @@ pub fn run_trial(run: Run, trigger: Trigger, hold_ns: Time, sizes: BatchSizes, r
   var builders = Bench(trigger, hold_ns, run.clocks())
   for batch in Delivery(run, sizes, rng) {
     invariant builders.new_builder.trigger() == trigger and builders.clocks == run.clocks()
-    invariant are_pulses_of(builders.new_builder.received, delivered())
+    invariant builders.accepted == delivered()
     invariant Builder.add.calls.size == delivered().size
     invariant OldBuilder.add.calls.map(call => (call.args.sensor, call.args.pulses))
       == delivered()
