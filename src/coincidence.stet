@@ -71,7 +71,7 @@ pub fn Counter.fires(edit self, opener: Pulse, pulses: [Pulse]) -> Bool {
     .filter(pulse => @trigger.detector.are_neighbors(opener.sensor, pulse.sensor))
     .map(pulse => pulse.sensor)
   prove every sensor in lit { nearby.has(sensor) }
-  prove every sensor in nearby { lit.has(sensor) }
+  prove every sensor in nearby { lit.has(sensor) }  // None is missed.
   proof distinct_sensors_are_counted_once(lit, nearby)
   lit.size >= @trigger.min_sensors
 }
