@@ -3,7 +3,7 @@
 Buried sensors at the South Pole see bursts of light, and a trigger groups their pulses into events.
 This command sends the same simulated pulses, in varied batches, to an older trigger in C and to a
 replacement for its event builder. It lists the events that the old one lost, split or gave different
-members.
+members. It can also replay a recording of your own streams.
 
 ## Running it
 
@@ -36,12 +36,65 @@ tmp/main.foreign, which has to stay beside it. `tmp/main --help` lists the optio
 
 `4:14+8` is a pulse on string 4, level 14, 8 ns after the event's start. An *extra* event is one that
 only the old module built. Add `--hold 1s`, and the two agree. The exit code is 0 whether or not they
-do, 2 for a wrong option or a missing tmp/main.foreign, and 101 for a panic or lost output.
+do, and 101 for a panic or lost output. It's 2 for a wrong option, an unreadable or malformed
+recording, a save that failed or a missing tmp/main.foreign.
 
 One second of a full-size detector (`--width 9 --levels 60 --duration 1s --batch 1`, 2.4 million
 pulses) takes about half a minute, mostly in calls to the sandboxed C code, and 140 MB. The whole run
 is held in memory, and each sensor takes about 200 bytes more. Nothing refuses a run that's too large
 for the machine.
+
+## Each event's wait
+
+`--events` ends each trial with all the replacement's events, and their pulses:
+
+      event: 100 to 400 ns, 3 pulses, waited 8,600 ns for 0:2
+        0:0+0 0:1+25 0:2+50
+
+It names the sensor whose batch brought the event out. The wait is that batch's arrival minus the
+event's end, even if that's negative. An event that only the run's end brings out says
+`waited until the end for 0:2`, and names the active stream that was then furthest behind in
+corrected time. A stream with no accepted batch is at 0, and ties go to the first sensor.
+
+## Recordings
+
+`--save FILE` needs exactly one `--batch`, and writes that trial's recording as well as printing the
+report. If it can't, any earlier FILE is left intact. `--replay FILE` sends a recording's batches to
+both builders, in file order. It takes only `--window-ns`, `--min-sensors`, `--hold` and `--events`.
+Those aren't saved, so give them again to repeat a trial.
+
+A recording is text, in this order:
+
+    detector WIDTH LEVELS
+    clock SENSOR ZERO DRIFT_PPB
+    batch ARRIVAL_NS SENSOR REACHED PULSE...
+    end
+
+- WIDTH and LEVELS are 1 to 1000.
+- Every sensor, written like `4:14`, has exactly one clock line, in any order. ZERO is what its clock
+  read when the run began. DRIFT_PPB is how much too long its 25 ns ticks are, in parts per billion,
+  and is within a million either way. No other number may be negative.
+- Any number of batches follow. Their arrivals are since the run began, are below 2^53, and never
+  decrease.
+- ZERO, REACHED and each PULSE are the sensor's own ticks, below 2^48. REACHED promises that every
+  earlier pulse has now been sent, or is `silent`. A batch has any number of pulses, in any order,
+  even past REACHED.
+- White space separates fields. Blank lines and lines starting with `#` are skipped, but numbered.
+
+A malformed recording gives no report. The error names the file, and the first bad line or what's
+missing. But a bad batch is only listed, with the first of these reasons that fits, and the replay
+goes on without it:
+
+1. `before the run`: a pulse or REACHED is below ZERO.
+2. `already silent`.
+3. `went backward`: a pulse or REACHED is below the stream's last accepted REACHED.
+
+There are two limits. Equal readings that are accepted are separate pulses, so a pulse that a hub
+sends again is kept twice unless its stream has passed it. And a clock that has wrapped is
+`before the run`.
+
+The full-size second above makes a recording of 305 MB, which replays as fast as it simulates. The
+file is read a line at a time, so a replay holds only its report and the pulses that are waiting.
 
 ## What an event is
 
@@ -87,13 +140,22 @@ if it's only a heartbeat or a report of silence, and every one with pulses is pa
 module. The replacement's times are those that the C code returned for the batch's own readings and
 its sensor's clock (src/legacy.stet).
 
+src/replay.stet does the same for a replay's accepted batches. Every batch that's read is tried, in
+order, and is either accepted or listed as refused. The old module gets just the accepted pulses.
+
+src/bench.stet proves that a refused batch changes nothing for either builder. The reason is
+`before the run` exactly when the batch's clock correction fails. Otherwise the replacement's rule
+above decides, and the reason is `already silent` exactly when the stream is. It also proves that
+each event gets one wait, with the sensor and the length described above.
+
 src/comparison.stet proves the comparison, for any two lists of events that use no pulse twice. Each
 of the replacement's events gets one finding, with the right verdict, old events, missing pulses and
 added pulses. The extra events are exactly those that share no pulse with any of them. An event is
 only called the same if an old one has exactly its members.
 
-src/main.stet proves that each option, once parsed, is passed unchanged to the simulation or the
-trial, and that there's one trial for each `--batch`, in order, all of the same simulated run.
+src/main.stet proves that each option's number, once parsed, is passed unchanged to the simulation,
+the trial or the replay. Unless a save fails, there's one trial for each `--batch`, in order, all of
+the same simulated run. A replay that fails prints no report.
 
 ## What's only tested or checked at run time
 
@@ -104,6 +166,13 @@ trial, and that there's one trial for each `--batch`, in order, all of the same 
 - A trial's proof starts at the batches that were delivered. That they hold every simulated pulse,
   and that the trial returns the old module's events and its count of dropped pulses, is tested
   against that model on drawn runs.
+- Reading and writing recordings is only tested. So is that a saved trial's replay repeats its lines,
+  on drawn options, and that a failed save leaves the earlier file. test/replay.sh tries those on
+  real files, and times a replay.
+- A replay's proof starts at the batches that were read, and compares corrected times. That its
+  refusals follow the rules in ticks, with the right lines and sensors, is tested against a model on
+  drawn recordings. So are its pulse count, silent sensors and old events, and that a trial or a
+  replay returns the waits that were worked out.
 - That long windows don't slow a run much is only tested, by test/long_windows.sh.
 - The simulation, the timing of batches, the parsing of options and the report's text are only
   tested. One test runs the whole command on drawn options, and compares it with the model.
