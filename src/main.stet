@@ -40,6 +40,7 @@ data Options {
   save: cli.File?,  // where to write the recording of the one --batch
   replay: cli.File?,  // a recording to send, in place of a simulation
 }
+  // With --replay, check_replay_options refuses these options, and names the one that was given.
   where replay is not none or late_strings <= width * width,
     "--late-strings is more than the detector has",
     replay is not none or silent_sensors <= width * width * levels,
