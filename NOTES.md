@@ -1,8 +1,11 @@
 # Notes
 
 ## Open questions
-- **Which sensors does a replay's first line count?** Here it's all of the detector's, as for a
-  simulation, even those with no accepted batch. Its pulses and batches are only the accepted ones.
+- **What should become of a sensor that rejoins behind a window that has already closed?** Taking its
+  batch would break rule 3, 4 or 6, and waiting for it would break rule 5. So here the whole batch is
+  refused as `too late`, even if only its REACHED is behind. A string that always lags behind all the
+  others may then never get back in. It could if it were made active at a later time than it gave,
+  and lost its pulses from before then, but the ticket has it active at its REACHED.
 
 ## Rules that must always hold
 1. No pulse belongs to two events.
@@ -18,6 +21,8 @@
 9. Replaying a saved trial with the same window, threshold and hold refuses nothing, and repeats its
    indented lines exactly, waits included.
 10. A save that fails leaves any earlier file intact.
+11. `--rejoin` changes nothing unless a sensor sends a batch after falling silent.
+12. A returning batch that's refused leaves its sensor silent.
 
 ## Other rules
 - A stream is active until its hub reports it silent, or the run ends. There's no timeout, so one
@@ -28,7 +33,10 @@
 - A window includes both of its ends, so two windows that share one nanosecond are joined.
 - A stream that has only reached a window's end hasn't passed it, since it may still send a tie.
 - An event's pulses are ordered by time, then sensor, then id.
-- A silent sensor stays silent for the rest of the run.
+- Without `--rejoin`, a silent sensor stays silent for the rest of the run.
+- With it, a returning batch is `too late` if a pulse or REACHED is at or before the end of a closed
+  window, whether or not that triggered. Every other reason comes first.
+- A replay's first line counts all of the detector's sensors, but only accepted pulses and batches.
 - A batch comes from one sensor, and its size counts pulses and heartbeats. A sensor has a heartbeat
   every millisecond. With a range such as `--batch 1-16`, each batch's size is random.
 - A hub reports a dead sensor after 20 ms, and sends its unfinished batch with the report.
