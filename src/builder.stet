@@ -12,8 +12,9 @@ pub type Builder {
   grouping: Grouper,
   pub readonly received: ProofOnly<List<Pulse>> = proof_only([]),
 }
-  claim @grouping.horizon == @merging.horizon and @grouping.is_up_to_date()
-  claim is_sorted_between(@grouping.seen, 0, @merging.horizon)
+  claim @grouping.horizon == @merging.released_until and @grouping.is_up_to_date(@merging.horizon)
+  claim @grouping.has_closed_windows_before(@merging.horizon, @received)
+  claim is_sorted_between(@grouping.seen, 0, @merging.released_until)
   claim is_permutation(@grouping.seen + @merging.held(), @received)
   claim if @merging.horizon == end_of_time {
     are_events_of(@grouping.emitted, @grouping.trigger, @grouping.seen)
@@ -68,9 +69,10 @@ pub fn Builder.add(edit self, batch: Batch) -> List<Event> {
   // One stream can't count as several sensors.
   claim every pulse in @received { pulse.sensor == batch.sensor or (old @received).has(pulse) }
 
-  pulses = @merging.add(batch)
+  @merging.add(batch)
   @received = proof_only(@received + batch.pulses)
-  @grouping.advance(pulses, @merging.horizon)
+  close_passed_windows(edit @merging, edit @grouping)
+  @grouping.take_events(@merging.horizon)
 }
 
 // The stream is active, none is behind it, and no earlier sensor's is level with it.
@@ -99,6 +101,17 @@ pub fn Builder.finish(edit self) -> List<Event> {
   claim @trigger() == (old self).trigger() and @received == old @received
   claim @emitted() == (old self).emitted() + result
 
-  pulses = @merging.finish()
-  @grouping.advance(pulses, @merging.horizon)
+  @merging.finish()
+  close_passed_windows(edit @merging, edit @grouping)
+  @grouping.take_events(@merging.horizon)
+}
+
+// Closes each window that every active stream has passed. It merges no further than the last one's
+// end, so a pulse from any later time can still be put in its place.
+fn close_passed_windows(edit merging: Merger, edit grouping: Grouper) {
+  while (grouping.next_opener() else merging.first_waiting()) is some(opener) {
+    end = grouping.trigger.window(opener).end
+    if end >= merging.horizon { return }
+    grouping.advance(merging.release(end + 1), end + 1)
+  }
 }

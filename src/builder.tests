@@ -120,3 +120,15 @@ test "a pulse that's sent again is kept twice, but doesn't count as a second sen
   events = builder.finish().map(event => event.pulses)
   expect if threshold == 1 { events == [[pulse, pulse]] } else { events.is_empty() }
 }
+
+test "pulses are merged only as far as the end of the last closed window" {
+  var builder = Builder(one_string(5, 2))
+  for sensor in 1..sensor_count {
+    _ = builder.add(Batch { sensor, pulses: [], progress: :silent })
+  }
+
+  (progress, until) = each((Progress.reached(15), 0), (:reached(19), 16), (:silent, 24))
+  pulses = [10, 14, 18].map(time => Pulse { time, sensor: 0, id: time })
+  _ = builder.add(Batch { sensor: 0, pulses, progress })
+  expect builder.merging.released_until == until
+}

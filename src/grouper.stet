@@ -40,7 +40,11 @@ pub type Grouper {
   claim @emitted.map(event => event.span) + @open_spans
     == joined(triggered_windows(@trigger, closed_openers(@trigger, @seen, @horizon), @seen))
   claim every event in @emitted { event.pulses == pulses_during(event.span, @seen) }
-  claim every event in @emitted { event.span.end + @trigger.window_ns < @horizon }
+  claim every event in @emitted {
+    event.span.end < @horizon and every pulse in @seen {
+      if pulse.time <= event.span.end { pulse.time + @trigger.window_ns < @horizon }
+    }
+  }
   claim @recent == pulses_since(@recent_since, @seen) and is_in_time_order(@recent)
   claim @recent_since <= @horizon - @trigger.window_ns
   claim @counter.trigger == @trigger and @counter.until <= @horizon
@@ -49,34 +53,47 @@ pub type Grouper {
     @recent_since <= span.start and span.end < min(@horizon, after_every_window)
   }
 
-// No span is kept open after the last window that could join it has closed.
-pub spec fn Grouper.is_up_to_date(self) -> Bool {
-  every span in @open_spans { @horizon <= span.end + @trigger.window_ns }
+// Of these pulses' windows, each one that ends before `reached` is closed.
+pub spec fn Grouper.has_closed_windows_before(self, reached: Int, pulses: [Pulse]) -> Bool {
+  every pulse in pulses {
+    if pulse.time + @trigger.window_ns < reached { pulse.time + @trigger.window_ns < @horizon }
+  }
+}
+
+// No span is kept open if the last window that could join it ends before `reached`.
+pub spec fn Grouper.is_up_to_date(self, reached: Int) -> Bool {
+  every span in @open_spans { reached <= span.end + @trigger.window_ns }
 }
 
 pub fn Grouper.new(trigger: Trigger) -> Grouper {
   claim result.trigger == trigger and result.horizon == 0
-  claim result.seen.size == 0 and result.emitted.size == 0 and result.is_up_to_date()
+  claim result.seen.size == 0 and result.emitted.size == 0 and result.open_spans.size == 0
 
   Grouper { trigger, recent_since: -trigger.window_ns, counter: Counter(trigger) }
 }
 
-// Takes all the pulses between the last horizon and this one, and returns the events that no later
-// pulse could change.
-pub fn Grouper.advance(edit self, pulses: [Pulse], horizon: Horizon) -> List<Event> {
+// The earliest of the pulses so far whose window is still open.
+pub fn Grouper.next_opener(self) -> Pulse? {
+  claim if result is some(next) {
+    @seen.has(next)
+      and @horizon <= next.time + @trigger.window_ns
+      and @has_closed_windows_before(next.time + @trigger.window_ns, @seen)
+  } else {
+    @has_closed_windows_before(end_of_time, @seen)
+  }
+
+  @recent.get(@recent.partition_point(pulse => pulse.time + @trigger.window_ns < @horizon))
+}
+
+// Takes all the pulses between the last horizon and this one, and closes the windows before it.
+pub fn Grouper.advance(edit self, pulses: [Pulse], horizon: Horizon) {
   proved require @horizon <= horizon and every pulse in pulses { @horizon <= pulse.time }
   proved require is_in_time_order(@seen + pulses)
   claim @trigger == old @trigger and @horizon == horizon
-  claim @seen == old @seen + pulses and @emitted == old @emitted + result
-  claim @is_up_to_date()
-  claim if horizon == end_of_time { are_events_of(@emitted, @trigger, @seen) }
+  claim @seen == old @seen + pulses and @emitted == old @emitted
 
   @receive(pulses)
   @close_windows(horizon)
-  events = @take_events()
-  @forget_old_pulses()
-  prove if horizon == end_of_time { closed_openers(@trigger, @seen, horizon) == @seen }
-  events
 }
 
 // What the events of a whole run are: its triggered windows, joined, each with all of its pulses.
@@ -149,15 +166,19 @@ fn find_triggered(edit counter: Counter, opening: Span, pulses: [Pulse]) -> List
   windows
 }
 
-// A span is finished once a window that opens at its very end would have closed.
-fn Grouper.take_events(edit self) -> List<Event> {
+// Returns the events that no pulse from `reached` on could change. A span is finished once a window
+// that opens at its very end would have closed.
+pub fn Grouper.take_events(edit self, reached: Horizon) -> List<Event> {
+  proved require @has_closed_windows_before(reached, @seen)
+  claim @trigger == old @trigger and @horizon == old @horizon and @seen == old @seen
   claim @emitted == old @emitted + result
-  claim @is_up_to_date()
-  claim if @horizon == end_of_time { @open_spans.size == 0 }
+  claim @is_up_to_date(reached)
+  claim every event in result { event.span.end + @trigger.window_ns < reached }
+  claim if reached == end_of_time { are_events_of(@emitted, @trigger, @seen) }
 
   proof open_spans_are_apart(self)
   finished =
-    @open_spans.find_where(span => span.end + @trigger.window_ns >= @horizon) else @open_spans.size
+    @open_spans.find_where(span => span.end + @trigger.window_ns >= reached) else @open_spans.size
   prove every span in @open_spans {
     pulses_during(span, @recent) == pulses_during(span, @seen)
   } by {
@@ -167,6 +188,8 @@ fn Grouper.take_events(edit self) -> List<Event> {
   events = @open_spans[..finished].map(span => Event { span, pulses: span.select(@recent) })
   @open_spans.remove_range(0, finished)
   @emitted = proof_only(@emitted + events)
+  @forget_old_pulses()
+  prove if reached == end_of_time { closed_openers(@trigger, @seen, @horizon) == @seen }
   events
 }
 

@@ -56,19 +56,20 @@ spec fn is_sighted(sensor: Int, sightings: [Sighting]) -> Bool {
 
 pub type Merger {
   pub readonly streams: List<Progress>,
-  pub readonly horizon: Horizon,  // Every pulse from before this time has been released.
+  pub readonly horizon: Horizon,  // No active stream can send a pulse from before this time.
+  pub readonly released_until: Horizon = 0,  // Every pulse from before this time has been released.
   waiting: Heap<Pulse>,
   sightings: Heap<Sighting>,
 }
   claim are_sightings_of(@sightings.items(), @streams)
-  claim is_slowest(@horizon, @streams)
+  claim is_slowest(@horizon, @streams) and @released_until <= @horizon
   claim is_heap(@waiting.items(), (a, b) => a < b)
-  claim every pulse in @waiting.items() { @horizon <= pulse.time }
+  claim every pulse in @waiting.items() { @released_until <= pulse.time }
 
 pub spec fn Merger.held(self) -> [Pulse] { @waiting.items() }
 
 pub fn Merger.new(sensor_count: Size) -> Merger {
-  claim result.held().size == 0
+  claim result.held().size == 0 and result.released_until == 0
   claim result.streams.size == sensor_count
   claim every stream in result.streams { stream == :reached(0) }
 
@@ -78,19 +79,16 @@ pub fn Merger.new(sensor_count: Size) -> Merger {
   Merger { streams, horizon, waiting: Heap(), sightings }
 }
 
-// Returns the pulses that every active stream has now passed.
-pub fn Merger.add(edit self, batch: Batch) -> List<Pulse> {
+pub fn Merger.add(edit self, batch: Batch) {
   claim succeeds == batch.follows(old @streams)
   claim if fails { identical(self, old self) }
   claim if succeeds {
     @streams == (old @streams).with_item_at(batch.sensor, batch.progress)
   }
 
-  claim if succeeds {
-    is_permutation(result + @held(), (old self).held() + batch.pulses)
-  }
+  claim if succeeds { is_permutation(@held(), (old self).held() + batch.pulses) }
 
-  claim if succeeds { is_sorted_between(result, old @horizon, @horizon) }
+  claim @released_until == old @released_until
 
   before = @streams.get(batch.sensor) else fail Refusal.unknown_sensor
   :reached(promised) = before else fail Refusal.already_silent
@@ -102,18 +100,35 @@ pub fn Merger.add(edit self, batch: Batch) -> List<Pulse> {
   hold(edit @waiting, batch.pulses)
   @streams[batch.sensor] = batch.progress
   @horizon = slowest(@streams, edit @sightings)
-  release(edit @waiting, @horizon)
 }
 
-// Ends the run. Every stream falls silent, so this returns all the pulses that were waiting.
-pub fn Merger.finish(edit self) -> List<Pulse> {
-  claim @horizon == end_of_time and @held().size == 0
-  claim is_permutation(result, (old self).held())
-  claim is_sorted_between(result, old @horizon, @horizon)
+// Ends the run. Every stream falls silent, so all the pulses that are waiting can be released.
+pub fn Merger.finish(edit self) {
+  claim @horizon == end_of_time
+  claim @held() == (old self).held() and @released_until == old @released_until
 
   @streams = List.filled(@streams.size, Progress.silent)
   @horizon = end_of_time
-  release(edit @waiting, @horizon)
+}
+
+pub fn Merger.first_waiting(self) -> Pulse? {
+  claim if result is some(first) {
+    @held().has(first) and every pulse in @held() { first.time <= pulse.time }
+  } else {
+    @held().size == 0
+  }
+
+  @waiting.peek()
+}
+
+// Returns the waiting pulses from before this time.
+pub fn Merger.release(edit self, until: Horizon) -> List<Pulse> {
+  proved require @released_until <= until <= @horizon
+  claim is_permutation(result + @held(), (old self).held())
+  claim is_sorted_between(result, old @released_until, until) and @released_until == until
+
+  @released_until = until
+  take_before(edit @waiting, until)
 }
 
 pub spec fn is_sorted_between(pulses: [Pulse], from: Int, until: Int) -> Bool {
@@ -161,7 +176,7 @@ fn hold(edit waiting: Heap<Pulse>, pulses: [Pulse]) {
   }
 }
 
-fn release(edit waiting: Heap<Pulse>, horizon: Horizon) -> List<Pulse> {
+fn take_before(edit waiting: Heap<Pulse>, horizon: Horizon) -> List<Pulse> {
   proved require is_heap(waiting.items(), (a, b) => a < b)
   claim is_heap(waiting.items(), (a, b) => a < b)
   claim is_permutation(result + waiting.items(), (old waiting).items())

@@ -1,4 +1,4 @@
-// Sends a batch, and returns the times and sensors of the pulses that it releases.
+// Sends a batch, and returns the times and sensors of the pulses that can then be released.
 fn Merger.send(
   edit self,
   sensor: Sensor,
@@ -6,7 +6,8 @@ fn Merger.send(
   progress: Progress,
 ) -> List<(Time, Sensor)> {
   pulses = times.map(time => Pulse { time, sensor, id: 0 })
-  @add(Batch { sensor, pulses, progress }).map(pulse => (pulse.time, pulse.sensor))
+  @add(Batch { sensor, pulses, progress })
+  @release(@horizon).map(pulse => (pulse.time, pulse.sensor))
 }
 
 test "pulses wait for a late stream, and then come out in order" {
@@ -32,7 +33,8 @@ test "a silent stream holds nothing up, and its last pulses are kept" {
 test "the end of the run releases what waited for a stream that never spoke" {
   var merger = Merger(2)
   expect merger.send(0, [30, 10], :reached(40)).is_empty()
-  expect merger.finish().map(pulse => pulse.time) == [10, 30]
+  merger.finish()
+  expect merger.release(merger.horizon).map(pulse => pulse.time) == [10, 30]
 }
 
 test "a batch that breaks its stream's promise is refused" {
@@ -43,5 +45,6 @@ test "a batch that breaks its stream's promise is refused" {
   expect merger.send(0, [], :reached(39)) fails :went_backward
   expect merger.send(1, [50], :reached(60)) fails :already_silent
   expect merger.send(2, [], :silent) fails :unknown_sensor
-  expect merger.finish().is_empty()
+  merger.finish()
+  expect merger.release(merger.horizon).is_empty()
 }

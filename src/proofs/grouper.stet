@@ -102,7 +102,8 @@ pub proof fn passed_events_are_out(grouping: Grouper, later: [Pulse], event: Eve
   spec trigger = grouping.trigger
   spec pulses = grouping.seen + later
 
-  require grouping.is_up_to_date(), every pulse in later { grouping.horizon <= pulse.time }
+  require grouping.is_up_to_date(grouping.horizon),
+    every pulse in later { grouping.horizon <= pulse.time }
   require joined(triggered_windows(trigger, pulses, pulses)).has(event.span)
   require is_in_time_order(pulses), event.pulses == pulses_during(event.span, pulses)
   require event.span.end + trigger.window_ns < grouping.horizon
