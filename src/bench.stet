@@ -24,6 +24,7 @@ pub table BadBatch | description: Str {
   before_the_run   | "before the run"
   already_silent   | "already silent"
   went_backward    | "went backward"
+  too_late         | "too late"
 }
 
 pub type Bench {
@@ -48,12 +49,17 @@ pub spec fn with_pulses(batches: [RawBatch]) -> [(Sensor, List<RawPulse>)] {
   batches.filter(batch => batch.pulses.size > 0).map(batch => (batch.sensor, batch.pulses))
 }
 
-pub fn Bench.new(trigger: Trigger, hold_ns: Time, clocks: [Calibration]) -> Bench {
+pub fn Bench.new(
+  trigger: Trigger,
+  hold_ns: Time,
+  clocks: [Calibration],
+  allows_rejoin: Bool = false,
+) -> Bench {
   claim result.clocks == clocks and result.new_builder.trigger() == trigger
-  claim result.accepted.size == 0
+  claim result.accepted.size == 0 and result.new_builder.allows_rejoin() == allows_rejoin
 
   old_builder = OldBuilder.open(trigger, hold_ns, clocks)
-  Bench { clocks, new_builder: Builder(trigger), old_builder }
+  Bench { clocks, new_builder: Builder(trigger, allows_rejoin), old_builder }
 }
 
 // The batch has to be from one of the detector's sensors. Fails with a BadBatch if it's refused.
@@ -61,12 +67,14 @@ pub fn Bench.send(edit self, batch: RawBatch) {
   claim if fails { identical(self, old self) and OldBuilder.add never called }
   claim (fails BadBatch.before_the_run) == (correct_batch failed _)
   claim every correct_batch returned timed {
-    streams = (old self).new_builder.streams()
-    succeeds == timed.follows(streams)
-      and (fails BadBatch.already_silent) == (streams.get(batch.sensor) is some(:silent))
+    earlier = (old self).new_builder
+    was_silent = earlier.streams().get(batch.sensor) is some(:silent)
+    succeeds == (timed.follows(earlier.streams()) or earlier.can_rejoin(timed))
+      and (fails BadBatch.already_silent) == (was_silent and not earlier.allows_rejoin())
   }
 
   claim @clocks == old @clocks and @new_builder.trigger() == (old self).new_builder.trigger()
+  claim @new_builder.allows_rejoin() == (old self).new_builder.allows_rejoin()
   claim if succeeds { @accepted == old @accepted + [batch] }
   claim if succeeds {
     OldBuilder.add.calls.map(call => (call.args.sensor, call.args.pulses)) == with_pulses([batch])
@@ -89,6 +97,7 @@ pub fn Bench.send(edit self, batch: RawBatch) {
     match refusal {
       :already_silent => fail BadBatch.already_silent
       :went_backward => fail BadBatch.went_backward
+      :too_late => fail BadBatch.too_late
       :unknown_sensor | :wrong_sensor => panic("a raw batch is from one sensor, which has a clock")
     }
   }

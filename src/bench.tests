@@ -3,9 +3,9 @@ import ./detector { Detector }
 import ./readout { RawPulse, Ticks }
 
 // Any pulse makes an event, and the old module holds none. Each clock starts at 100.
-fn three_sensors() -> Bench {
+fn three_sensors(allows_rejoin: Bool = false) -> Bench {
   trigger = Trigger { detector: Detector { width: 1, levels: 3 }, window_ns: 100, min_sensors: 1 }
-  Bench(trigger, 0, List.filled(3, Calibration { zero: 100, drift_ppb: 0 }))
+  Bench(trigger, 0, List.filled(3, Calibration { zero: 100, drift_ppb: 0 }), allows_rejoin)
 }
 
 fn batch_of(sensor: Int, reached: Ticks?, readings: [Ticks] = []) -> RawBatch {
@@ -60,4 +60,19 @@ test "at the end, an event names the first of the active streams that are furthe
   (reached, behind) = each((100, 1), (101, 2))
   builders.send(batch_of(1, reached))
   expect builders.finish().waits == [Wait.until_end(behind)]
+}
+
+test "a bad returning batch gets the first reason that fits, and leaves its sensor silent" {
+  var builders = three_sensors(allows_rejoin: true)
+  builders.send(batch_of(0, 120))
+  for sensor in 0..2 { builders.send(batch_of(sensor, none)) }
+  builders.send(batch_of(2, 140, [130]))  // This closes the window from 130 to 134.
+  expect builders.send(batch_of(0, 134, [9000, 119, 99])) fails :before_the_run
+  expect builders.send(batch_of(0, 134, [9000, 119])) fails :went_backward
+  expect builders.send(batch_of(0, 134, [9000])) fails :too_late
+
+  builders.send(batch_of(2, 160, [150]))
+  trial = builders.finish()
+  expect trial.waits == [Wait.for_batch(2, -700), :for_batch(2, -1200)]
+  expect trial.old_events == trial.new_events and trial.dropped_pulses == 0
 }

@@ -22,6 +22,8 @@ pub type Builder {
 
 pub spec fn Builder.trigger(self) -> Trigger { @grouping.trigger }
 pub spec fn Builder.streams(self) -> [Progress] { @merging.streams }
+pub spec fn Builder.allows_rejoin(self) -> Bool { @merging.allows_rejoin }
+pub spec fn Builder.can_rejoin(self, batch: Batch) -> Bool { @merging.can_rejoin(batch) }
 pub spec fn Builder.merged(self) -> [Pulse] { @grouping.seen }
 pub spec fn Builder.emitted(self) -> [Event] { @grouping.emitted }
 
@@ -45,20 +47,22 @@ pub spec fn Builder.active_streams_have_passed(self, time: Int) -> Bool {
 }
 
 // Every sensor's stream starts out active.
-pub fn Builder.new(trigger: Trigger) -> Builder {
+pub fn Builder.new(trigger: Trigger, allows_rejoin: Bool = false) -> Builder {
   claim result.trigger() == trigger and result.received.size == 0 and result.emitted().size == 0
   claim result.streams().size == trigger.detector.sensor_count()
   claim every stream in result.streams() { stream == :reached(0) }
+  claim result.allows_rejoin() == allows_rejoin
 
-  Builder { merging: Merger(trigger.detector.sensor_count()), grouping: Grouper(trigger) }
+  merging = Merger(trigger.detector.sensor_count(), allows_rejoin)
+  Builder { merging, grouping: Grouper(trigger) }
 }
 
 // Returns the events that this batch completes. It fails with a merger.Refusal if the batch doesn't
-// follow its stream's last one.
+// follow its stream's last one, or rejoins behind a closed window.
 pub fn Builder.add(edit self, batch: Batch) -> List<Event> {
-  claim succeeds == batch.follows((old self).streams())
+  claim succeeds == (batch.follows((old self).streams()) or (old self).can_rejoin(batch))
   claim if fails { identical(self, old self) }
-  claim @trigger() == (old self).trigger()
+  claim @trigger() == (old self).trigger() and @allows_rejoin() == (old self).allows_rejoin()
   claim if succeeds {
     @streams() == (old self).streams().with_item_at(batch.sensor, batch.progress)
   }

@@ -132,3 +132,34 @@ test "pulses are merged only as far as the end of the last closed window" {
   _ = builder.add(Batch { sensor: 0, pulses, progress })
   expect builder.merging.released_until == until
 }
+
+fn batch_of(sensor: Sensor, times: [timeline.Time], progress: Progress) -> Batch {
+  Batch { sensor, pulses: times.map(time => Pulse { time, sensor, id: time }), progress }
+}
+
+// Two sensors in 5 ns make an event. Only sensor 0 is active, but the others may rejoin.
+fn one_active_stream() -> Builder {
+  var builder = Builder(one_string(5, 2), allows_rejoin: true)
+  for sensor in 1..sensor_count { _ = builder.add(batch_of(sensor, [], :silent)) }
+  builder
+}
+
+test "a sensor can rejoin just after the last closed window, even once all are silent" {
+  var builder = one_active_stream()
+  expect builder.add(batch_of(0, [10], each(:reached(16), :reached(1000), :silent))).is_empty()
+
+  // A pulse at 15 would have made the window trigger.
+  expect builder.add(batch_of(1, [15], each(:reached(2000), :silent))) fails :too_late
+  expect builder.add(batch_of(1, [], :reached(15))) fails :too_late
+
+  expect builder.add(batch_of(1, [16], :reached(16))).is_empty()
+  expect builder.add(batch_of(2, [21], :silent)).is_empty()
+  expect builder.finish().map(event => event.span) == [Span { start: 16, end: 21 }]
+}
+
+test "a returning pulse may come before those of a window that's still open" {
+  var builder = one_active_stream()
+  expect builder.add(batch_of(0, [10, 12], :reached(15))).is_empty()
+  expect builder.add(batch_of(1, [8], each(:reached(8), :reached(99), :silent))).is_empty()
+  expect builder.finish().map(event => event.pulses.map(pulse => pulse.time)) == [[8, 10, 12]]
+}

@@ -5,12 +5,12 @@ import ./timeline { Pulse, Time }
 
 pub type Progress =
   | reached(Time)  // The stream has sent every pulse from before this time.
-  | silent         // The stream has sent all that it ever will.
+  | silent         // The stream has sent all that it will, unless it rejoins.
 
 // One delivery from a sensor, and how far its stream has come after it.
 pub data Batch { sensor: Sensor, pulses: List<Pulse>, progress: Progress }
 
-pub type Refusal = unknown_sensor | already_silent | wrong_sensor | went_backward
+pub type Refusal = unknown_sensor | already_silent | wrong_sensor | went_backward | too_late
 
 // This is later than the end of any window, with room to spare.
 pub const end_of_time = 1 << 60
@@ -39,15 +39,29 @@ pub spec fn Batch.follows(self, streams: [Progress]) -> Bool {
     and every pulse in @pulses { pulse.sensor == @sensor and time <= pulse.time }
 }
 
+// Neither its pulses nor its progress are earlier than this time.
+pub fn Batch.is_from(self, time: Horizon) -> Bool {
+  claim result == (time <= @progress.horizon() and every pulse in @pulses { time <= pulse.time })
+
+  time <= @progress.horizon() and @pulses.all(pulse => time <= pulse.time)
+}
+
 // A stream's horizon when it was last looked at. It may have moved on since.
 type Sighting { horizon: Horizon, sensor: Size }
 
-spec fn are_sightings_of(sightings: [Sighting], streams: [Progress]) -> Bool {
-  is_heap(sightings, (a, b) => a.horizon < b.horizon)
-    and every sighting in sightings {
+// One sighting of each active stream. A silent stream's is dropped when it becomes the earliest.
+type Sightings { heap: Heap<Sighting>, is_in_heap: List<Bool> }
+  claim is_heap(@heap.items(), (a, b) => a.horizon < b.horizon)
+  claim every sensor, is_in in @is_in_heap {
+    if is_in { is_sighted(sensor, @heap.items()) }
+  }
+
+spec fn Sightings.are_of(self, streams: [Progress]) -> Bool {
+  @is_in_heap.size == streams.size
+    and every sighting in @heap.items() {
       sighting.sensor < streams.size and sighting.horizon <= streams[sighting.sensor].horizon()
     }
-    and every sensor, _ in streams { is_sighted(sensor, sightings) }
+    and every sensor, stream in streams { stream is :silent or @is_in_heap[sensor] }
 }
 
 spec fn is_sighted(sensor: Int, sightings: [Sighting]) -> Bool {
@@ -55,32 +69,50 @@ spec fn is_sighted(sensor: Int, sightings: [Sighting]) -> Bool {
 }
 
 pub type Merger {
+  pub readonly allows_rejoin: Bool,
   pub readonly streams: List<Progress>,
+  pub readonly promised: List<Time>,  // the last time that each stream reached, even if it's silent
   pub readonly horizon: Horizon,  // No active stream can send a pulse from before this time.
   pub readonly released_until: Horizon = 0,  // Every pulse from before this time has been released.
   waiting: Heap<Pulse>,
-  sightings: Heap<Sighting>,
+  sightings: Sightings,
 }
-  claim are_sightings_of(@sightings.items(), @streams)
+  claim @sightings.are_of(@streams) and @promised.size == @streams.size
+  claim every sighting in @sightings.heap.items() { sighting.horizon <= @promised[sighting.sensor] }
+  claim every sensor, stream in @streams {
+    if stream is :reached(time) { time == @promised[sensor] }
+  }
   claim is_slowest(@horizon, @streams) and @released_until <= @horizon
   claim is_heap(@waiting.items(), (a, b) => a < b)
   claim every pulse in @waiting.items() { @released_until <= pulse.time }
 
 pub spec fn Merger.held(self) -> [Pulse] { @waiting.items() }
 
-pub fn Merger.new(sensor_count: Size) -> Merger {
+// A silent stream may return with its own pulses, if it keeps its last promise and doesn't go back
+// into the time that has been released.
+pub spec fn Merger.can_rejoin(self, batch: Batch) -> Bool {
+  @allows_rejoin
+    and @streams.get(batch.sensor) is some(:silent)
+    and batch.is_from(@promised[batch.sensor])
+    and batch.is_from(@released_until)
+    and every pulse in batch.pulses { pulse.sensor == batch.sensor }
+}
+
+pub fn Merger.new(sensor_count: Size, allows_rejoin: Bool = false) -> Merger {
   claim result.held().size == 0 and result.released_until == 0
   claim result.streams.size == sensor_count
   claim every stream in result.streams { stream == :reached(0) }
 
   streams = List.filled(sensor_count, Progress.reached(0))
-  var sightings = first_sightings(streams)
-  horizon = slowest(streams, edit sightings)
-  Merger { streams, horizon, waiting: Heap(), sightings }
+  promised: List<Time> = List.filled(sensor_count, 0)
+  var sightings = Sightings { heap: Heap(), is_in_heap: List.filled(sensor_count, false) }
+  for sensor in 0..sensor_count { sightings.watch(sensor) }
+  horizon = sightings.slowest(streams)
+  Merger { allows_rejoin, streams, promised, horizon, waiting: Heap(), sightings }
 }
 
 pub fn Merger.add(edit self, batch: Batch) {
-  claim succeeds == batch.follows(old @streams)
+  claim succeeds == (batch.follows(old @streams) or (old self).can_rejoin(batch))
   claim if fails { identical(self, old self) }
   claim if succeeds {
     @streams == (old @streams).with_item_at(batch.sensor, batch.progress)
@@ -91,15 +123,21 @@ pub fn Merger.add(edit self, batch: Batch) {
   claim @released_until == old @released_until
 
   before = @streams.get(batch.sensor) else fail Refusal.unknown_sensor
-  :reached(promised) = before else fail Refusal.already_silent
+  if before is :silent and not @allows_rejoin { fail Refusal.already_silent }
   if batch.pulses.any(pulse => pulse.sensor != batch.sensor) { fail Refusal.wrong_sensor }
-  if batch.progress.horizon() < promised or batch.pulses.any(pulse => pulse.time < promised) {
-    fail Refusal.went_backward
-  }
+  if not batch.is_from(@promised[batch.sensor]) { fail Refusal.went_backward }
+
+  // Nothing waited for this stream while it was silent.
+  if before is :silent and not batch.is_from(@released_until) { fail Refusal.too_late }
 
   hold(edit @waiting, batch.pulses)
   @streams[batch.sensor] = batch.progress
-  @horizon = slowest(@streams, edit @sightings)
+  if batch.progress is :reached(time) {
+    @promised[batch.sensor] = time
+    @sightings.watch(batch.sensor)
+  }
+
+  @horizon = @sightings.slowest(@streams)
 }
 
 // Ends the run. Every stream falls silent, so all the pulses that are waiting can be released.
@@ -137,28 +175,30 @@ pub spec fn is_sorted_between(pulses: [Pulse], from: Int, until: Int) -> Bool {
     and every pulse in pulses { from <= pulse.time < until }
 }
 
-fn first_sightings(streams: [Progress]) -> Heap<Sighting> {
-  claim are_sightings_of(result.items(), streams)
-
-  var sightings = Heap<Sighting>()
-  for sensor in 0..streams.size {
-    sightings.push(Sighting { horizon: 0, sensor }, (a, b) => a.horizon < b.horizon)
-  }
-
-  sightings
+fn Sightings.watch(edit self, sensor: Size) {
+  if @is_in_heap[sensor] { return }
+  @heap.push(Sighting { horizon: 0, sensor }, (a, b) => a.horizon < b.horizon)
+  @is_in_heap[sensor] = true
 }
 
 // Streams only move forward, so once the earliest sighting is up to date, no stream is behind it.
 // That takes at most one update for each batch received, and not a look at every stream.
-fn slowest(streams: [Progress], edit sightings: Heap<Sighting>) -> Horizon {
-  proved require are_sightings_of(sightings.items(), streams)
-  claim are_sightings_of(sightings.items(), streams)
+fn Sightings.slowest(edit self, streams: [Progress]) -> Horizon {
+  proved require @are_of(streams)
+  claim @are_of(streams)
   claim is_slowest(result, streams)
 
-  while sightings.peek() is some(earliest) {
-    current = Sighting { ..earliest, horizon: streams[earliest.sensor].horizon() }
-    if current == earliest { return current.horizon }
-    sightings.replace_first(current, (a, b) => a.horizon < b.horizon)
+  while @heap.peek() is some(earliest) {
+    match streams[earliest.sensor] {
+      :reached(time) => {
+        if time == earliest.horizon { return time }
+        @heap.replace_first(Sighting { ..earliest, horizon: time }, (a, b) => a.horizon < b.horizon)
+      }
+      :silent => {
+        @is_in_heap[earliest.sensor] = false
+        @heap.pop((a, b) => a.horizon < b.horizon)
+      }
+    }
   }
 
   end_of_time

@@ -48,3 +48,33 @@ test "a batch that breaks its stream's promise is refused" {
   merger.finish()
   expect merger.release(merger.horizon).is_empty()
 }
+
+test "pulses wait again for a stream that has rejoined" {
+  var merger = Merger(2, allows_rejoin: true)
+  _ = merger.send(1, [], :silent)
+  expect merger.send(0, [10], :reached(40)) == [(10, 0)]
+  expect merger.send(1, [40], :reached(50)).is_empty()
+  expect merger.send(0, [45, 50], :reached(90)) == [(40, 1), (45, 0)]
+}
+
+test "a returning batch can't go behind its promise, or what was released" {
+  var merger = Merger(2, allows_rejoin: true)
+  _ = merger.send(1, [], :reached(20))
+  for _ in 0..2 { _ = merger.send(1, [], :silent) }
+  _ = merger.send(0, [], :reached(40))
+  expect merger.send(1, [19], each(:reached(60), :silent)) fails :went_backward
+  expect merger.send(1, [], :reached(19)) fails :went_backward
+  expect merger.send(1, [50, 39], each(:reached(60), :silent)) fails :too_late
+  expect merger.send(1, [], :reached(each(20, 39))) fails :too_late
+  expect merger.streams[1] == :silent
+}
+
+test "a stream has one sighting, however often it rejoins" {
+  var merger = Merger(2, allows_rejoin: true)
+  _ = merger.send(0, [], each(:reached(0), :silent))
+  for time in 1..100 {
+    merger.add(Batch { sensor: 1, pulses: [], progress: :silent })
+    merger.add(Batch { sensor: 1, pulses: [], progress: :reached(time) })
+    expect merger.sightings.heap.unordered().count(sighting => sighting.sensor == 1) == 1
+  }
+}
