@@ -39,9 +39,11 @@ data Options {
   events: Bool,  // list the replacement's events, and what each waited for
   save: cli.File?,  // where to write the recording of the one --batch
   replay: cli.File?,  // a recording to send, in place of a simulation
+  rejoin: Bool,  // with --replay, let a silent sensor return
 }
-  // With --replay, check_replay_options refuses these options, and names the one that was given.
-  where replay is not none or late_strings <= width * width,
+  where replay is not none or not rejoin, "--rejoin needs --replay",
+    // With --replay, check_replay_options refuses these options, and names the one that was given.
+    replay is not none or late_strings <= width * width,
     "--late-strings is more than the detector has",
     replay is not none or silent_sensors <= width * width * levels,
     "--silent-sensors is more than the detector has",
@@ -51,7 +53,9 @@ Options is cli.Cli {
   batches as "--batch SIZES", save as "--save FILE", replay as "--replay FILE"
 }
 
-const replay_options = ["--replay", "--window-ns", "--min-sensors", "--hold", "--events"]
+const replay_options = [
+  "--replay", "--window-ns", "--min-sensors", "--hold", "--events", "--rejoin",
+]
 
 fn nanoseconds(period: Period) -> Time { period.micros() * 1000 }
 
@@ -129,10 +133,11 @@ fn compare_builders(options: Options) {
 }
 
 fn compare_on_recording(path: Path, options: Options) {
-  claim before replay_trial(_, rule, hold_ns) {
+  claim before replay_trial(_, rule, hold_ns, allows_rejoin) {
     rule.window_ns == options.window_ns
       and rule.min_sensors == options.min_sensors
       and hold_ns == options.hold.micros() * 1000
+      and allows_rejoin == options.rejoin
   }
 
   // A recording may turn out to be malformed at its very last line.
@@ -141,7 +146,7 @@ fn compare_on_recording(path: Path, options: Options) {
   source = Recording.open(path)
   detector = source.detector
   trigger = Trigger { detector, window_ns: options.window_ns, min_sensors: options.min_sensors }
-  (tally, outcome) = replay_trial(source, trigger, nanoseconds(options.hold))
+  (tally, outcome) = replay_trial(source, trigger, nanoseconds(options.hold), options.rejoin)
   Console.print(report.describe_replay(tally, detector))
   Console.print("\nRecorded batches\n{report.describe_trial(outcome, detector, options.events)}")
 }

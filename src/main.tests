@@ -360,3 +360,264 @@ test "a save that fills the disk gives no report, and leaves the earlier file" {
   expect Stdout.out.is_empty() and Log.lines[0].contains("saved.txt")
   expect Fs.files.size == 1 and Fs.files["saved.txt"] == "earlier".bytes
 }
+
+test "with --rejoin, a returning sensor's pulses go to both builders" {
+  text = """
+    detector 1 3
+    clock 0:0 0 0
+    clock 0:1 0 0
+    clock 0:2 0 0
+    batch 1000 0:2 silent
+    batch 2000 0:0 40
+    batch 2000 0:1 40
+    batch 6000 0:2 200 102
+    batch 7000 0:0 200 100
+    batch 8000 0:1 200 101
+    end
+    """
+  expect replay_text(text, "--rejoin --events") == 0
+  expect Stdout.out == """
+    Replayed 3 pulses in 6 batches on 3 sensors.
+    Silent sensors: none
+    Refused batches: 0
+
+    Recorded batches
+      replacement: 1 event
+      old module:  1 event, 0 late pulses dropped
+      1 same, 0 lost, 0 split, 0 changed, 0 extra
+      event: 2,500 to 2,800 ns, 3 pulses, waited 5,200 ns for 0:1
+        0:0+0 0:1+25 0:2+50
+
+    """
+}
+
+test "without --rejoin, a returning sensor is refused" {
+  text = """
+    detector 1 3
+    clock 0:0 0 0
+    clock 0:1 0 0
+    clock 0:2 0 0
+    batch 1000 0:2 silent
+    batch 2000 0:0 40
+    batch 2000 0:1 40
+    batch 6000 0:2 200 102
+    batch 7000 0:0 200 100
+    batch 8000 0:1 200 101
+    end
+    """
+  expect replay_text(text) == 0
+  expect Stdout.out == """
+    Replayed 2 pulses in 5 batches on 3 sensors.
+    Silent sensors: 0:2
+    Refused batches: 1
+      line 8: 0:2 already silent
+
+    Recorded batches
+      replacement: 0 events
+      old module:  0 events, 0 late pulses dropped
+      0 same, 0 lost, 0 split, 0 changed, 0 extra
+
+    """
+}
+
+test "a sensor may rejoin again and again, and waits name it" {
+  text = """
+    detector 1 3
+    clock 0:0 0 0
+    clock 0:1 0 0
+    clock 0:2 0 0
+    batch 500 0:2 silent
+    batch 2000 0:0 40 4
+    batch 2000 0:1 40 5
+    batch 3000 0:2 80
+    batch 6000 0:0 200 100 160
+    batch 6000 0:1 200 101 161
+    batch 9000 0:2 140
+    batch 12000 0:2 silent
+    batch 13000 0:2 240
+    batch 14000 0:0 400 300
+    batch 14000 0:1 400 301
+    end
+    """
+  expect replay_text(text, "--rejoin --min-sensors 2 --events") == 0
+  expect Stdout.out == """
+    Replayed 8 pulses in 11 batches on 3 sensors.
+    Silent sensors: none
+    Refused batches: 0
+
+    Recorded batches
+      replacement: 4 events
+      old module:  4 events, 0 late pulses dropped
+      4 same, 0 lost, 0 split, 0 changed, 0 extra
+      event: 100 to 400 ns, 2 pulses, waited 1,600 ns for 0:1
+        0:0+0 0:1+25
+      event: 2,500 to 2,800 ns, 2 pulses, waited 6,200 ns for 0:2
+        0:0+0 0:1+25
+      event: 4,000 to 4,300 ns, 2 pulses, waited 7,700 ns for 0:2
+        0:0+0 0:1+25
+      event: 7,500 to 7,800 ns, 2 pulses, waited until the end for 0:2
+        0:0+0 0:1+25
+
+    """
+}
+
+test "a returning batch that's refused leaves its sensor silent" {
+  text = """
+    detector 1 3
+    clock 0:0 100 0
+    clock 0:1 100 0
+    clock 0:2 100 0
+    batch 3000 0:2 200
+    batch 4000 0:2 silent
+    batch 5000 0:2 300 99
+    batch 6000 0:2 300 199
+    batch 7000 0:2 199
+    batch 9000 0:0 400 320
+    batch 9500 0:1 400 321
+    end
+    """
+  expect replay_text(text, "--rejoin --min-sensors 2 --events") == 0
+  expect Stdout.out == """
+    Replayed 2 pulses in 4 batches on 3 sensors.
+    Silent sensors: 0:2
+    Refused batches: 3
+      line 7: 0:2 before the run
+      line 8: 0:2 went backward
+      line 9: 0:2 went backward
+
+    Recorded batches
+      replacement: 1 event
+      old module:  1 event, 0 late pulses dropped
+      1 same, 0 lost, 0 split, 0 changed, 0 extra
+      event: 5,500 to 5,800 ns, 2 pulses, waited 3,700 ns for 0:1
+        0:0+0 0:1+25
+
+    """
+}
+
+test "a sensor may rejoin after a refusal, right at its last promise" {
+  text = """
+    detector 1 3
+    clock 0:0 100 0
+    clock 0:1 100 0
+    clock 0:2 100 0
+    batch 3000 0:2 200
+    batch 4000 0:2 silent
+    batch 5000 0:2 300 199
+    batch 6000 0:2 300 200
+    batch 7000 0:0 300 201
+    batch 8000 0:1 silent 202
+    end
+    """
+  expect replay_text(text, "--rejoin") == 0
+  expect Stdout.out == """
+    Replayed 3 pulses in 5 batches on 3 sensors.
+    Silent sensors: 0:1
+    Refused batches: 1
+      line 7: 0:2 went backward
+
+    Recorded batches
+      replacement: 1 event
+      old module:  1 event, 0 late pulses dropped
+      1 same, 0 lost, 0 split, 0 changed, 0 extra
+
+    """
+}
+
+test "a returning batch that says `silent` counts, and its sensor stays silent" {
+  text = """
+    detector 1 3
+    clock 0:0 0 0
+    clock 0:1 0 0
+    clock 0:2 0 0
+    batch 1000 0:2 silent
+    batch 1500 0:2 silent
+    batch 3000 0:2 silent 102
+    batch 6000 0:0 200 100
+    batch 7000 0:1 200 101
+    end
+    """
+  expect replay_text(text, "--rejoin --events") == 0
+  expect Stdout.out == """
+    Replayed 3 pulses in 5 batches on 3 sensors.
+    Silent sensors: 0:2
+    Refused batches: 0
+
+    Recorded batches
+      replacement: 1 event
+      old module:  1 event, 0 late pulses dropped
+      1 same, 0 lost, 0 split, 0 changed, 0 extra
+      event: 2,500 to 2,800 ns, 3 pulses, waited 4,200 ns for 0:1
+        0:0+0 0:1+25 0:2+50
+
+    """
+}
+
+test "the old module may drop a returning pulse as late" {
+  text = """
+    detector 1 3
+    clock 0:0 0 0
+    clock 0:1 0 0
+    clock 0:2 0 0
+    batch 1000 0:2 silent
+    batch 2000 0:1 40
+    batch 11000 0:0 400 100 399
+    batch 12000 0:2 400 102
+    batch 13000 0:1 400
+    end
+    """
+  expect replay_text(text, "--rejoin --min-sensors 2 --hold 1us") == 0
+  expect Stdout.out == """
+    Replayed 3 pulses in 5 batches on 3 sensors.
+    Silent sensors: none
+    Refused batches: 0
+
+    Recorded batches
+      replacement: 1 event
+      old module:  0 events, 1 late pulse dropped
+      0 same, 1 lost, 0 split, 0 changed, 0 extra
+      lost: 2,500 to 2,800 ns, 2 pulses
+        missing 0:0+0 0:2+50
+
+    """
+}
+
+test "a return is too late for an event that's out, but not because every sensor was silent" {
+  text = """
+    detector 1 2
+    clock 0:0 0 0
+    clock 0:1 0 0
+    batch 1000 0:1 silent
+    batch 3000 0:0 silent 100
+    batch 4000 0:1 200 112
+    batch 5000 0:1 200 113
+    end
+    """
+  expect replay_text(text, "--rejoin --min-sensors 1 --events") == 0
+  expect Stdout.out == """
+    Replayed 2 pulses in 3 batches on 2 sensors.
+    Silent sensors: 0:0
+    Refused batches: 1
+      line 6: 0:1 too late
+
+    Recorded batches
+      replacement: 2 events
+      old module:  2 events, 0 late pulses dropped
+      2 same, 0 lost, 0 split, 0 changed, 0 extra
+      event: 2,500 to 2,800 ns, 1 pulse, waited 200 ns for 0:0
+        0:0+0
+      event: 2,825 to 3,125 ns, 1 pulse, waited 1,875 ns for 0:1
+        0:1+0
+
+    """
+}
+
+test "--rejoin needs --replay" {
+  expect run_with("--rejoin" + each("", " --width 1", " --save saved.txt")) == 2
+  expect Stdout.out.is_empty() and Log.lines[0].contains("--rejoin needs --replay")
+}
+
+test "--rejoin takes no value" {
+  expect replay_text("{three_clocks}end\n", each("--rejoin=true", "--rejoin true")) == 2
+  expect Stdout.out.is_empty()
+}

@@ -14,7 +14,7 @@ pub data RefusedBatch { line_number: Size, sensor: Sensor, reason: BadBatch }
 pub data Tally {
   pulses: Size = 0,
   batches: Size = 0,
-  silent_sensors: List<Sensor> = [],
+  silent_sensors: Set<Sensor> = Set(),
   refused: List<RefusedBatch> = [],
 }
 
@@ -34,7 +34,12 @@ spec fn chosen(batches: [RecordedBatch], choices: [Bool]) -> [RawBatch] {
   if is_chosen { earlier + [latest.batch] } else { earlier }
 }
 
-pub fn replay_trial(take source: Recording, trigger: Trigger, hold_ns: Time) -> (Tally, Trial) {
+pub fn replay_trial(
+  take source: Recording,
+  trigger: Trigger,
+  hold_ns: Time,
+  allows_rejoin: Bool,
+) -> (Tally, Trial) {
   require trigger.detector == source.detector
 
   // This means that the rules in guarantees.stet hold of the accepted pulses' events.
@@ -53,6 +58,7 @@ pub fn replay_trial(take source: Recording, trigger: Trigger, hold_ns: Time) -> 
   }
 
   claim before Bench.send(_, sent) { recorded().get(Bench.send.calls.size)?.batch == sent }
+  claim before Bench.send(receiver, _) { receiver.new_builder.allows_rejoin() == allows_rejoin }
   claim before correct_batch(clock, raw) { (old source).clocks.get(raw.sensor) == clock }
 
   // The old module gets the accepted batches' pulses, and no others.
@@ -69,9 +75,10 @@ pub fn replay_trial(take source: Recording, trigger: Trigger, hold_ns: Time) -> 
       and result.0.batches + result.0.refused.size == recorded().size
   }
 
-  var builders = Bench(trigger, hold_ns, source.clocks), tally = Tally {}
+  var builders = Bench(trigger, hold_ns, source.clocks, allows_rejoin), tally = Tally {}
   for RecordedBatch { line_number, batch } in take source {
     invariant builders.new_builder.trigger() == trigger and builders.clocks == (old source).clocks
+    invariant builders.new_builder.allows_rejoin() == allows_rejoin
     invariant builders.accepted == accepted()
     invariant Bench.send.calls.size == recorded().size
     invariant tally.batches == builders.accepted.size
@@ -86,7 +93,11 @@ pub fn replay_trial(take source: Recording, trigger: Trigger, hold_ns: Time) -> 
 
     tally.pulses += batch.pulses.size
     tally.batches += 1
-    if batch.reached is none { tally.silent_sensors.push(batch.sensor) }
+    if batch.reached is none {
+      tally.silent_sensors.add(batch.sensor)
+    } else {
+      tally.silent_sensors.swap_remove(batch.sensor)
+    }
   }
 
   (tally, builders.finish())

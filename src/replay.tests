@@ -57,7 +57,7 @@ fn Case.replay(self) -> (Tally, Trial) {
   }
 
   Fs.files["run.txt"] = concat([text, "end\n"])
-  replay_trial(Recording.open("run.txt"), @trigger, @hold_ns)
+  replay_trial(Recording.open("run.txt"), @trigger, @hold_ns, false)
 }
 
 // This compares ticks, as README.md does, where the code compares corrected times.
@@ -98,7 +98,8 @@ fn Case.model_replay(self) -> (Tally, Trial) {
     dropped_pulses: seen.size - kept.size,
   }
 
-  silent_sensors = accepted.filter(batch => batch.reached is none).map(batch => batch.sensor)
+  silent_sensors =
+    Set.of(accepted.filter(batch => batch.reached is none).map(batch => batch.sensor))
   (Tally { pulses: seen.size, batches: accepted.size, silent_sensors, refused }, trial)
 }
 

@@ -19,3 +19,6 @@ code=0
 "$PROGRAM" --batch 0 2> err || code=$?
 [ "$code" -eq 2 ]
 grep -q -- '--batch must be' err
+
+"$PROGRAM" --help > out
+grep -q '^  --rejoin ' out
