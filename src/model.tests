@@ -56,25 +56,36 @@ pub fn kept_pulses(batches: [List<Pulse>], hold_ns: Int) -> List<Pulse> {
   kept
 }
 
-// An event comes out once every active stream is more than a window past its end.
+// How far each active stream has come.
+pub fn first_streams(clocks: [Calibration]) -> Map<Int, Int> {
+  Map.of_pairs(List.filled_by(clocks.size, sensor => (sensor, 0)))
+}
+
+pub fn move_stream(edit active: Map<Int, Int>, clock: Calibration, batch: RawBatch) {
+  if batch.reached is some(ticks) {
+    active[batch.sensor] = corrected(clock, batch.sensor, RawPulse { ticks, id: 0 }).time
+  } else {
+    active.retain((other, _) => other != batch.sensor)
+  }
+}
+
+// An event comes out once its pulses are in, and every active stream is more than a window past its
+// end.
 pub fn waits(
   all_events: [Event],
   window: Int,
   clocks: [Calibration],
   batches: [RawBatch],
 ) -> List<Wait> {
-  var active = Map.of_pairs(List.filled_by(clocks.size, sensor => (sensor, 0)))
-  var found = List<Wait>()
-  for RawBatch { arrival, sensor, reached, .. } in batches {
-    if reached is some(ticks) {
-      active[sensor] = corrected(clocks[sensor], sensor, RawPulse { ticks, id: 0 }).time
-    } else {
-      active.retain((other, _) => other != sensor)
-    }
+  var active = first_streams(clocks), received = Set<(Int, Int)>(), found = List<Wait>()
+  for batch in batches {
+    move_stream(edit active, clocks[batch.sensor], batch)
+    for pulse in batch.pulses { received.add((batch.sensor, pulse.id)) }
 
     while all_events.get(found.size) is some(event)
+        and event.pulses.all(pulse => received.has((pulse.sensor, pulse.id)))
         and active.all((_, time) => event.span.end + window < time) {
-      found.push(:for_batch(sensor, arrival - event.span.end))
+      found.push(:for_batch(batch.sensor, batch.arrival - event.span.end))
     }
   }
 

@@ -10,16 +10,23 @@ with Fs, Disk, FileInfo, FileControl = FakeDisk.new()
 const one_string = Detector { width: 1, levels: 4 }
 const first_batch_line = 6
 
-type Case { trigger: Trigger, hold_ns: Time, clocks: List<Calibration>, batches: List<RawBatch> }
+type Case {
+  trigger: Trigger,
+  hold_ns: Time,
+  clocks: List<Calibration>,
+  batches: List<RawBatch>,
+  allows_rejoin: Bool,
+}
 
 // Time moves on, but any reading may be a little behind or well ahead, so many batches are bad.
-fn random_case(edit rng: Rng) -> Case {
+fn random_case(edit rng: Rng, allows_rejoin: Bool = false) -> Case {
   clocks = List.filled_by(4, _ => Calibration {
     zero: rng.between(10, 1000),
     drift_ppb: 1_000_000 * rng.between(-1, 1),
   })
 
   lag_ticks = rng.between(-20, 20)  // A negative lag makes for negative waits.
+  silence_chance = if allows_rejoin { rng.float() } else { 0.05 }
   var batches = List<RawBatch>(), now = 0, next_id = 0
   for _ in 0..rng.below(60) {
     now += rng.below(3)
@@ -30,7 +37,7 @@ fn random_case(edit rng: Rng) -> Case {
       id: next_id + at,
     })
 
-    reached = if rng.chance(0.05) { none } else { ticks + rng.between(-4, 4) }
+    reached = if rng.chance(silence_chance) { none } else { ticks + rng.between(-4, 4) }
     next_id += pulses.size
     batches.push(RawBatch { arrival: 25 * max(now + lag_ticks, 0), sensor, pulses, reached })
   }
@@ -41,7 +48,7 @@ fn random_case(edit rng: Rng) -> Case {
     min_sensors: rng.between(1, 3),
   }
 
-  Case { trigger, hold_ns: rng.below(300), clocks, batches }
+  Case { trigger, hold_ns: rng.below(300), clocks, batches, allows_rejoin }
 }
 
 fn Case.replay(self) -> (Tally, Trial) {
@@ -57,24 +64,40 @@ fn Case.replay(self) -> (Tally, Trial) {
   }
 
   Fs.files["run.txt"] = concat([text, "end\n"])
-  replay_trial(Recording.open("run.txt"), @trigger, @hold_ns, false)
+  replay_trial(Recording.open("run.txt"), @trigger, @hold_ns, @allows_rejoin)
 }
 
 // This compares ticks, as README.md does, where the code compares corrected times.
-fn model_refusal(batch: RawBatch, zero: Int, accepted: [RawBatch]) -> BadBatch? {
+fn Case.model_refusal(
+  self,
+  batch: RawBatch,
+  accepted: [RawBatch],
+  closed_ends: Set<Int>,
+) -> BadBatch? {
+  clock = @clocks[batch.sensor]
   var readings = batch.pulses.map(pulse => pulse.ticks)
   if batch.reached is some(ticks) { readings.push(ticks) }
-  if readings.any(ticks => ticks < zero) { return :before_the_run }
+  if readings.any(ticks => ticks < clock.zero) { return :before_the_run }
 
   previous = try accepted.last_where(other => other.sensor == batch.sensor)
-  promised = previous.reached else return :already_silent
-  if readings.any(ticks => ticks < promised) { :went_backward } else { none }
+  is_return = previous.reached is none
+  if is_return and not @allows_rejoin { return :already_silent }
+
+  promises = accepted.filter(other => other.sensor == batch.sensor).filter_map(own => own.reached)
+  if promises.last() is some(promised) and readings.any(ticks => ticks < promised) {
+    return :went_backward
+  }
+
+  times = readings.map(ticks => model.corrected(clock, 0, RawPulse { ticks, id: 0 }).time)
+  if is_return and closed_ends.any(end => times.any(time => time <= end)) { return :too_late }
+  none
 }
 
 fn Case.model_replay(self) -> (Tally, Trial) {
   var accepted = List<RawBatch>(), refused = List<RefusedBatch>()
+  var active = model.first_streams(@clocks), ends = List<Int>(), closed_ends = Set<Int>()
   for at, batch in @batches {
-    if model_refusal(batch, @clocks[batch.sensor].zero, accepted) is some(reason) {
+    if @model_refusal(batch, accepted, closed_ends) is some(reason) {
       refused.push(RefusedBatch {
         line_number: first_batch_line + at,
         sensor: batch.sensor,
@@ -82,6 +105,13 @@ fn Case.model_replay(self) -> (Tally, Trial) {
       })
     } else {
       accepted.push(batch)
+      clock = @clocks[batch.sensor]
+      model.move_stream(edit active, clock, batch)
+      for pulse in batch.pulses {
+        ends.push(model.corrected(clock, batch.sensor, pulse).time + @trigger.window_ns)
+      }
+
+      closed_ends.extend(ends.filter(end => active.all((_, time) => end < time)))
     }
   }
 
@@ -98,14 +128,17 @@ fn Case.model_replay(self) -> (Tally, Trial) {
     dropped_pulses: seen.size - kept.size,
   }
 
-  silent_sensors =
-    Set.of(accepted.filter(batch => batch.reached is none).map(batch => batch.sensor))
+  var silent_sensors = Set<Sensor>()
+  for sensor in 0..4 {
+    if not active.has(sensor) { silent_sensors.add(sensor) }
+  }
+
   (Tally { pulses: seen.size, batches: accepted.size, silent_sensors, refused }, trial)
 }
 
 test "a replay gives what the model does, which never shows a builder a bad batch" (seed: u64) {
   var rng = random.new(seed)
-  case = random_case(edit rng)
+  case = random_case(edit rng, allows_rejoin: each(false, true))
   expect case.replay() == case.model_replay()
 }
 
@@ -120,4 +153,26 @@ test "the drawn recordings have every kind of refusal and wait" {
   }
 
   expect reasons.size == 3 and waits.size == 4
+}
+
+test "with rejoining, the drawn recordings have every reason but `already silent`" {
+  var rng = random.new(1), reasons = Set<BadBatch>()
+  for _ in 0..30 {
+    (tally, _) = random_case(edit rng, allows_rejoin: true).replay()
+    reasons.extend(tally.refused.map(refused => refused.reason))
+  }
+
+  expect reasons == Set.of([BadBatch.before_the_run, :went_backward, :too_late])
+}
+
+test "allowing sensors to rejoin changes nothing if none tries" (seed: u64) {
+  var rng = random.new(seed), case = random_case(edit rng)
+  var silent = Set<Sensor>(), batches = List<RawBatch>()
+  for batch in case.batches {
+    if not silent.has(batch.sensor) { batches.push(batch) }
+    if batch.reached is none { silent.add(batch.sensor) }
+  }
+
+  case.batches = batches
+  expect Case { ..case, allows_rejoin: true }.replay() == case.replay()
 }
