@@ -71,6 +71,11 @@ pub fn Bench.send(edit self, batch: RawBatch) {
     was_silent = earlier.streams().get(batch.sensor) is some(:silent)
     succeeds == (timed.follows(earlier.streams()) or earlier.can_rejoin(timed))
       and (fails BadBatch.already_silent) == (was_silent and not earlier.allows_rejoin())
+      and (fails BadBatch.too_late)
+        == (fails
+          and was_silent
+          and earlier.allows_rejoin()
+          and timed.is_from(earlier.promised()[batch.sensor]))
   }
 
   claim @clocks == old @clocks and @new_builder.trigger() == (old self).new_builder.trigger()

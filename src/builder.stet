@@ -5,27 +5,44 @@ import ./coincidence { Trigger }
 import ./detector { Sensor }
 import ./grouper { Event, Grouper, are_events_of }
 import ./merger { Batch, Merger, Progress, end_of_time, is_sorted_between }
-import ./timeline { Pulse, Span }
+import ./timeline { Pulse, Span, Time }
 
 pub type Builder {
   merging: Merger,
   grouping: Grouper,
   pub readonly received: ProofOnly<List<Pulse>> = proof_only([]),
 }
-  claim @grouping.horizon == @merging.released_until and @grouping.is_up_to_date(@merging.horizon)
+  claim are_in_step(@merging, @grouping) and @grouping.is_up_to_date(@merging.horizon)
   claim @grouping.has_closed_windows_before(@merging.horizon, @received)
-  claim is_sorted_between(@grouping.seen, 0, @merging.released_until)
   claim is_permutation(@grouping.seen + @merging.held(), @received)
+  claim @merging.allows_rejoin or every event in @grouping.emitted {
+    event.span.end + @grouping.trigger.window_ns < @merging.horizon
+  }
+
   claim if @merging.horizon == end_of_time {
     are_events_of(@grouping.emitted, @grouping.trigger, @grouping.seen)
   }
+
+// Both have stopped at the same time, just after the end of the last closed window.
+spec fn are_in_step(merging: Merger, grouping: Grouper) -> Bool {
+  until = merging.released_until
+  grouping.horizon == until
+    and is_sorted_between(grouping.seen, 0, until)
+    and (until == 0
+      or any opener in grouping.seen { opener.time + grouping.trigger.window_ns + 1 == until })
+}
 
 pub spec fn Builder.trigger(self) -> Trigger { @grouping.trigger }
 pub spec fn Builder.streams(self) -> [Progress] { @merging.streams }
 pub spec fn Builder.allows_rejoin(self) -> Bool { @merging.allows_rejoin }
 pub spec fn Builder.can_rejoin(self, batch: Batch) -> Bool { @merging.can_rejoin(batch) }
+pub spec fn Builder.promised(self) -> [Time] { @merging.promised }
 pub spec fn Builder.merged(self) -> [Pulse] { @grouping.seen }
 pub spec fn Builder.emitted(self) -> [Event] { @grouping.emitted }
+
+pub spec fn Builder.has_closed_window_of(self, opener: Pulse) -> Bool {
+  opener.time + @trigger().window_ns < @grouping.horizon
+}
 
 // The triggered windows that have closed so far, joined.
 pub spec fn Builder.closed_spans(self) -> [Span] {
@@ -70,6 +87,17 @@ pub fn Builder.add(edit self, batch: Batch) -> List<Event> {
   claim if succeeds { @received == old @received + batch.pulses }
   claim if succeeds { @emitted() == (old self).emitted() + result }
 
+  // No event comes out early, and no window opens again.
+  claim if succeeds {
+    every event in result {
+      @active_streams_have_passed(event.span.end + @trigger().window_ns)
+    }
+  }
+
+  claim every opener in old @received {
+    if (old self).has_closed_window_of(opener) { @has_closed_window_of(opener) }
+  }
+
   // One stream can't count as several sensors.
   claim every pulse in @received { pulse.sensor == batch.sensor or (old @received).has(pulse) }
 
@@ -107,15 +135,31 @@ pub fn Builder.finish(edit self) -> List<Event> {
 
   @merging.finish()
   close_passed_windows(edit @merging, edit @grouping)
+  proof nothing_is_held_at_the_end(@merging, @grouping)
   @grouping.take_events(@merging.horizon)
 }
 
 // Closes each window that every active stream has passed. It merges no further than the last one's
 // end, so a pulse from any later time can still be put in its place.
 fn close_passed_windows(edit merging: Merger, edit grouping: Grouper) {
+  proved require are_in_step(merging, grouping)
+
+  spec received = (old grouping).seen + (old merging).held()
+  claim are_in_step(merging, grouping) and (old grouping).horizon <= grouping.horizon
+  claim is_permutation(grouping.seen + merging.held(), received)
+  claim grouping.has_closed_windows_before(merging.horizon, grouping.seen + merging.held())
+  claim grouping.trigger == (old grouping).trigger and grouping.emitted == (old grouping).emitted
+
   while (grouping.next_opener() else merging.first_waiting()) is some(opener) {
+    invariant are_in_step(merging, grouping) and (old grouping).horizon <= grouping.horizon
+    invariant is_permutation(grouping.seen + merging.held(), received)
+
     end = grouping.trigger.window(opener).end
     if end >= merging.horizon { return }
-    grouping.advance(merging.release(end + 1), end + 1)
+
+    spec held = merging.held()
+    pulses = merging.release(end + 1)
+    proof merging_loses_no_pulse(grouping.seen, held, pulses, merging.held(), received)
+    grouping.advance(pulses, end + 1)
   }
 }

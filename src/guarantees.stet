@@ -2,6 +2,7 @@
 import ./builder { Builder }
 import ./grouper { Event, triggered_windows, windows_are_in_order }
 import ./joining { joined }
+import ./merger { Batch }
 import ./timeline { Pulse, Span, is_in_time_order, pulses_during }
 
 pub proof fn no_pulse_is_in_two_events(run: Builder, first: Size, second: Size) {
@@ -59,6 +60,22 @@ pub proof fn windows_wait_for_every_active_stream(run: Builder) {
   }
 }
 
+// This covers windows that didn't trigger too, since one more pulse might have made them.
+pub proof fn no_stream_is_active_behind_a_closed_window(run: Builder, opener: Pulse) {
+  require run.has_closed_window_of(opener)
+  claim run.active_streams_have_passed(opener.time + run.trigger().window_ns)
+}
+
+// So silence alone never keeps a sensor out, even if every stream is silent.
+pub proof fn only_a_closed_window_makes_a_return_too_late(run: Builder, batch: Batch) {
+  require run.allows_rejoin(), run.streams().get(batch.sensor) is some(:silent)
+  require every pulse in batch.pulses { pulse.sensor == batch.sensor }
+  require batch.is_from(run.promised()[batch.sensor])
+  claim run.can_rejoin(batch) == every opener in run.received {
+    if run.has_closed_window_of(opener) { batch.is_from(opener.time + run.trigger().window_ns + 1) }
+  }
+}
+
 // `run` is partway through a run, and `whole` is how that ends, once the active streams have sent
 // the `later` pulses. Each event is out exactly when those streams have passed the last window that
 // could join it. So it never waits for a silent stream, or for the end of the run.
@@ -78,7 +95,9 @@ pub proof fn events_wait_only_for_active_streams(
     if stream is :reached(time) { event.span.end + run.trigger().window_ns < time }
   }
 
-  claim run.emitted().has(event) == is_due
+  // A stream may rejoin less than a window after an event that's out. Builder.add claims that the
+  // event was due when it came out.
+  claim if is_due or not run.allows_rejoin() { run.emitted().has(event) == is_due }
 
   if is_due { builder.passed_events_are_out(run, later, whole, event) }
 }

@@ -100,7 +100,7 @@ pub spec fn Merger.can_rejoin(self, batch: Batch) -> Bool {
 
 pub fn Merger.new(sensor_count: Size, allows_rejoin: Bool = false) -> Merger {
   claim result.held().size == 0 and result.released_until == 0
-  claim result.streams.size == sensor_count
+  claim result.streams.size == sensor_count and result.allows_rejoin == allows_rejoin
   claim every stream in result.streams { stream == :reached(0) }
 
   streams = List.filled(sensor_count, Progress.reached(0))
@@ -120,7 +120,13 @@ pub fn Merger.add(edit self, batch: Batch) {
 
   claim if succeeds { is_permutation(@held(), (old self).held() + batch.pulses) }
 
-  claim @released_until == old @released_until
+  claim @released_until == old @released_until and @allows_rejoin == old @allows_rejoin
+  claim @promised
+    == if succeeds and batch.progress is :reached(time) {
+      (old @promised).with_item_at(batch.sensor, time)
+    } else {
+      old @promised
+    }
 
   before = @streams.get(batch.sensor) else fail Refusal.unknown_sensor
   if before is :silent and not @allows_rejoin { fail Refusal.already_silent }

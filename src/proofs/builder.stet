@@ -8,13 +8,14 @@ pub proof fn passed_events_are_out(run: Builder, later: [Pulse], whole: Builder,
   require run.active_streams_have_passed(event.span.end + run.trigger().window_ns)
   claim run.emitted().has(event)
 
-  horizon = run.merging.horizon
+  horizon = run.grouping.horizon
   prove every pulse in later { horizon <= pulse.time }
   unmerged = run.merging.held() + later
   prove is_permutation(whole.merged(), run.merged() + unmerged)
   merged_pulses_come_first(whole.merged(), run.merged(), unmerged, horizon)
   grouper.passed_events_are_out(
     run.grouping,
+    run.merging.horizon,
     whole.merged().filter(pulse => horizon <= pulse.time),
     event,
   )
@@ -30,4 +31,21 @@ proof fn merged_pulses_come_first(whole: [Pulse], merged: [Pulse], rest: [Pulse]
   prove is_permutation(merged + rest, merged + sorted_rest)
   permutation_transitive(whole, merged + rest, merged + sorted_rest)
   permutation_sorted(whole, merged + sorted_rest, (a, b) => a < b)
+}
+
+proof fn merging_loses_no_pulse(
+  merged: [Pulse],
+  held: [Pulse],
+  moved: [Pulse],
+  left: [Pulse],
+  received: [Pulse],
+) {
+  require is_permutation(merged + held, received), is_permutation(moved + left, held)
+  claim is_permutation(merged + moved + left, received)
+}
+
+proof fn nothing_is_held_at_the_end(merging: Merger, grouping: Grouper) {
+  require grouping.horizon == merging.released_until
+  require grouping.has_closed_windows_before(end_of_time, merging.held())
+  claim merging.held().size == 0
 }

@@ -97,16 +97,16 @@ proof fn open_spans_are_apart(grouping: Grouper) {
   joining.joined_spans_are_apart(triggered_windows(grouping.trigger, openers, grouping.seen))
 }
 
-// An event of the whole run is out once the horizon is more than a window past its end.
-pub proof fn passed_events_are_out(grouping: Grouper, later: [Pulse], event: Event) {
+// An event of the whole run is out once the streams are more than a window past its end.
+pub proof fn passed_events_are_out(grouping: Grouper, reached: Int, later: [Pulse], event: Event) {
   spec trigger = grouping.trigger
   spec pulses = grouping.seen + later
 
-  require grouping.is_up_to_date(grouping.horizon),
-    every pulse in later { grouping.horizon <= pulse.time }
+  require grouping.is_up_to_date(reached), grouping.has_closed_windows_before(reached, pulses)
+  require every pulse in later { grouping.horizon <= pulse.time }
   require joined(triggered_windows(trigger, pulses, pulses)).has(event.span)
   require is_in_time_order(pulses), event.pulses == pulses_during(event.span, pulses)
-  require event.span.end + trigger.window_ns < grouping.horizon
+  require event.span.end + trigger.window_ns < reached
 
   claim grouping.emitted.has(event)
 
