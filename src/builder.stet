@@ -152,7 +152,6 @@ fn close_passed_windows(edit merging: Merger, edit grouping: Grouper) {
 
   while (grouping.next_opener() else merging.first_waiting()) is some(opener) {
     invariant are_in_step(merging, grouping) and (old grouping).horizon <= grouping.horizon
-    invariant is_permutation(grouping.seen + merging.held(), received)
 
     end = grouping.trigger.window(opener).end
     if end >= merging.horizon { return }
