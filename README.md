@@ -60,8 +60,8 @@ corrected time. A stream with no accepted batch is at 0, and ties go to the firs
 
 `--save FILE` needs exactly one `--batch`, and writes that trial's recording as well as printing the
 report. If it can't, any earlier FILE is left intact. `--replay FILE` sends a recording's batches to
-both builders, in file order. It takes only `--window-ns`, `--min-sensors`, `--hold` and `--events`.
-Those aren't saved, so give them again to repeat a trial.
+both builders, in file order. It takes only `--window-ns`, `--min-sensors`, `--hold`, `--events` and
+`--rejoin`. Those aren't saved, so give them again to repeat a trial.
 
 A recording is text, in this order:
 
@@ -86,8 +86,10 @@ missing. But a bad batch is only listed, with the first of these reasons that fi
 goes on without it:
 
 1. `before the run`: a pulse or REACHED is below ZERO.
-2. `already silent`.
-3. `went backward`: a pulse or REACHED is below the stream's last accepted REACHED.
+2. `already silent`, unless `--rejoin` is given.
+3. `went backward`: a pulse or REACHED is below the last accepted REACHED that its stream gave as a
+   number.
+4. `too late`, only with `--rejoin`: see below.
 
 There are two limits. Equal readings that are accepted are separate pulses, so a pulse that a hub
 sends again is kept twice unless its stream has passed it. And a clock that has wrapped is
@@ -95,6 +97,22 @@ sends again is kept twice unless its stream has passed it. And a clock that has 
 
 The full-size second above makes a recording of 305 MB, which replays as fast as it simulates. The
 file is read a line at a time, so a replay holds only its report and the pulses that are waiting.
+
+## Letting a silent sensor rejoin
+
+With `--rejoin`, which needs `--replay`, a sensor may fall silent and return any number of times. A
+returning batch's pulses go to both builders, and its stream is active again at its REACHED, so
+events wait for it as for any other. If its REACHED is `silent`, its pulses count and the sensor
+stays silent. `Silent sensors:` lists those that are silent when the recording ends.
+
+The limit is that nothing waits for a silent sensor, so windows close without it, and a closed window
+never opens again. A returning batch is refused as `too late` if a pulse or REACHED, in corrected
+time, is at or before the end of any pulse's window that has closed, whether or not it triggered.
+Once every sensor is silent, that's the window of every pulse so far.
+
+A returning batch that's refused, for any reason, loses all its pulses and leaves its sensor silent.
+The next one is tried afresh. But a string that always arrives later than all the active ones may be
+`too late` every time, and never get back in.
 
 ## What an event is
 
@@ -113,8 +131,8 @@ they close a window:
 
 ## What's proved
 
-These hold for the replacement, whatever batches it's given. They're stated in src/guarantees.stet,
-and on the methods in src/builder.stet.
+These hold for the replacement, whatever batches it's given, with or without `--rejoin`. They're
+stated in src/guarantees.stet, and on the methods in src/builder.stet.
 
 - No pulse belongs to two events.
 - Every event has pulses from enough distinct neighboring sensors within one window.
@@ -126,8 +144,9 @@ and on the methods in src/builder.stet.
 - Two runs that accept the same pulses end with the same events, whatever their batch sizes and
   order of arrival.
 - A batch is refused exactly when its sensor is unknown or already silent, it holds another sensor's
-  pulse, or it goes back before the time that its stream had reached. A refused batch changes
-  nothing.
+  pulse, or it goes back before the last time that its stream had reached. With `--rejoin`, being
+  silent only counts if the batch goes back as far as the end of a closed window. A refused batch
+  changes nothing, so a silent sensor stays silent.
 
 Those rules rely on two definitions, which have claims of their own. Neighbors are exactly the
 sensors described above (src/detector.stet), and a window starts at its pulse and has the trigger's
@@ -145,8 +164,9 @@ order, and is either accepted or listed as refused. The old module gets just the
 
 src/bench.stet proves that a refused batch changes nothing for either builder. The reason is
 `before the run` exactly when the batch's clock correction fails. Otherwise the replacement's rule
-above decides, and the reason is `already silent` exactly when the stream is. It also proves that
-each event gets one wait, with the sensor and the length described above.
+above decides. The reason is `already silent` exactly when the stream is and may not rejoin, and
+`too late` exactly when a closed window is all that keeps it out. It also proves that each event gets
+one wait, with the sensor and the length described above.
 
 src/comparison.stet proves the comparison, for any two lists of events that use no pulse twice. Each
 of the replacement's events gets one finding, with the right verdict, old events, missing pulses and
@@ -173,7 +193,9 @@ the same simulated run. A replay that fails prints no report.
   refusals follow the rules in ticks, with the right lines and sensors, is tested against a model on
   drawn recordings. So are its pulse count, silent sensors and old events, and that a trial or a
   replay returns the waits that were worked out.
-- That long windows don't slow a run much is only tested, by test/long_windows.sh.
+- That `--rejoin` changes nothing unless a sensor returns is only tested, on drawn recordings.
+- That long windows and frequent returns don't slow a run much is only tested, by
+  test/long_windows.sh and test/rejoin.sh.
 - The simulation, the timing of batches, the parsing of options and the report's text are only
   tested. One test runs the whole command on drawn options, and compares it with the model.
 - Every run of the command checks that all its trials gave the replacement the same events, and that
