@@ -131,51 +131,56 @@ they close a window:
 
 ## What's proved
 
-These hold for the replacement, whatever batches it's given, with or without `--rejoin`. They're
-stated in src/guarantees.stet, and on the methods in src/builder.stet.
+**The replacement's events** follow these rules, whatever batches it's given, with or without
+`--rejoin` (src/guarantees.stet, src/builder.stet).
 
 - No pulse belongs to two events.
 - Every event has pulses from enough distinct neighboring sensors within one window.
 - Every window with enough of them is in an event, with all its pulses.
+- Neighbors are exactly the sensors described above, and a window starts at its pulse and lasts
+  `--window-ns` (src/detector.stet, src/coincidence.stet).
 - A window closes only after every active stream has passed its end. No stream is active once the
   run has ended.
 - A silent stream holds nothing up. An event comes out with the very batch that leaves every active
   stream more than one window past the event's end. Once all are silent, every event is out.
 - Two runs that accept the same pulses end with the same events, whatever their batch sizes and
   order of arrival.
-- A batch is refused exactly when its sensor is unknown or already silent, it holds another sensor's
-  pulse, or it goes back before the last time that its stream had reached. With `--rejoin`, being
-  silent only counts if the batch goes back as far as the end of a closed window. A refused batch
-  changes nothing, so a silent sensor stays silent.
 
-Those rules rely on two definitions, which have claims of their own. Neighbors are exactly the
-sensors described above (src/detector.stet), and a window starts at its pulse and has the trigger's
-length (src/coincidence.stet).
+Those rules cover only the pulses that were accepted. With `--rejoin`, batch sizes and order of
+arrival can change which pulses are refused as `too late`, and so can change the events.
 
-src/trial.stet carries the rules to the events that a trial returns for the replacement. They are
-exactly those of a finished builder, which had the trial's trigger and got every delivered pulse
-once, under its own sensor and id. Every delivered batch is passed to the replacement, in order, even
-if it's only a heartbeat or a report of silence, and every one with pulses is passed to the old
-module. The replacement's times are those that the C code returned for the batch's own readings and
-its sensor's clock (src/legacy.stet).
+**Refusals** (src/builder.stet, src/bench.stet):
 
-src/replay.stet does the same for a replay's accepted batches. Every batch that's read is tried, in
-order, and is either accepted or listed as refused. The old module gets just the accepted pulses.
+- A refused batch changes nothing for either builder, so a silent sensor stays silent.
+- A batch is refused exactly when one of these holds, and for the first that does:
+  1. `before the run`: its clock correction fails.
+  2. `already silent`: its sensor is silent, without `--rejoin`.
+  3. `went backward`: it goes back before the last time that its stream had reached.
+  4. `too late`: its sensor is returning, and it goes back as far as the end of a closed window.
+- The replacement also refuses a batch from an unknown sensor, or with another sensor's pulse.
 
-src/bench.stet proves that a refused batch changes nothing for either builder. The reason is
-`before the run` exactly when the batch's clock correction fails. Otherwise the replacement's rule
-above decides. The reason is `already silent` exactly when the stream is and may not rejoin, and
-`too late` exactly when a closed window is all that keeps it out. It also proves that each event gets
-one wait, with the sensor and the length described above.
+**Trials and replays** (src/trial.stet, src/replay.stet, src/bench.stet, src/legacy.stet):
 
-src/comparison.stet proves the comparison, for any two lists of events that use no pulse twice. Each
-of the replacement's events gets one finding, with the right verdict, old events, missing pulses and
-added pulses. The extra events are exactly those that share no pulse with any of them. An event is
-only called the same if an old one has exactly its members.
+- Every batch that's delivered or read is tried, in order, even if it has no pulses. In a replay,
+  the accepted and refused batches add up to those that were read.
+- Both builders get every accepted pulse once, under its own sensor, and get no others.
+- The replacement's events are returned just as it built them, with none left out.
+- Each event gets one wait, with the sensor and the length described above.
+- In a simulated trial, the replacement gets each batch's pulses and REACHED just as the C code
+  corrected them, by that sensor's clock. In a replay, that's only tested.
 
-src/main.stet proves that each option's number, once parsed, is passed unchanged to the simulation,
-the trial or the replay. Unless a save fails, there's one trial for each `--batch`, in order, all of
-the same simulated run. A replay that fails prints no report.
+**The comparison**, for any two lists of events that use no pulse twice (src/comparison.stet):
+
+- Each of the replacement's events is rightly called same, lost, split or changed, with the right old
+  events, missing pulses and added pulses.
+- An event is only called the same if an old one has exactly its members.
+- The extra events are exactly the old ones that share no pulse with any of the replacement's.
+
+**The command** (src/main.stet):
+
+- Each option's number, once parsed, reaches the simulation, the trial or the replay unchanged.
+- Unless a save fails, there's one trial for each `--batch`, in order, all of the same simulated run.
+- A replay that fails prints no report.
 
 ## What's only tested or checked at run time
 
@@ -190,9 +195,10 @@ the same simulated run. A replay that fails prints no report.
   on drawn options, and that a failed save leaves the earlier file. test/replay.sh tries those on
   real files, and times a replay.
 - A replay's proof starts at the batches that were read, and compares corrected times. That its
-  refusals follow the rules in ticks, with the right lines and sensors, is tested against a model on
-  drawn recordings. So are its pulse count, silent sensors and old events, and that a trial or a
-  replay returns the waits that were worked out.
+  refusals follow the rules in ticks, and are listed with the right lines, sensors and reasons, is
+  tested against a model on drawn recordings. So are its pulse count, silent sensors and old events,
+  that a returning sensor is active again at its REACHED, and that a trial or a replay returns the
+  waits that were worked out.
 - That `--rejoin` changes nothing unless a sensor returns is only tested, on drawn recordings.
 - That long windows and frequent returns don't slow a run much is only tested, by
   test/long_windows.sh and test/rejoin.sh.
