@@ -621,3 +621,103 @@ test "--rejoin takes no value" {
   expect replay_text("{three_clocks}end\n", each("--rejoin=true", "--rejoin true")) == 2
   expect Stdout.out.is_empty()
 }
+
+test "a returning batch loses only its late pulse, and only in the replacement" {
+  text = """
+    detector 1 3
+    clock 0:0 0 0
+    clock 0:1 0 0
+    clock 0:2 0 0
+    batch 0 0:2 silent
+    batch 2000 0:0 40 4
+    batch 2000 0:1 40
+    batch 6000 0:2 200 10 102
+    batch 7000 0:0 200 100
+    batch 7000 0:1 200 101
+    end
+    """
+  expect replay_text(text, "--rejoin --events") == 0
+  expect Stdout.out == """
+    Replayed 5 pulses in 6 batches on 3 sensors.
+    Silent sensors: none
+    Refused batches: 0
+
+    Recorded batches
+      replacement: 1 event, 1 late pulse dropped
+      old module:  1 event, 0 late pulses dropped
+      1 same, 0 lost, 0 split, 0 changed, 0 extra
+      event: 2,500 to 2,800 ns, 3 pulses, waited 4,200 ns for 0:1
+        0:0+0 0:1+25 0:2+50
+
+    """
+}
+
+test "batches after a return lose their late pulses too, and go backward by what was really given" {
+  text = """
+    detector 1 3
+    clock 0:0 0 0
+    clock 0:1 0 0
+    clock 0:2 0 0
+    batch 0 0:2 silent
+    batch 2000 0:0 40 4
+    batch 2000 0:1 40 28
+    batch 3000 0:2 8
+    batch 3500 0:2 7
+    batch 4000 0:0 160 100
+    batch 4000 0:1 160
+    batch 5000 0:2 20 16 17
+    batch 9000 0:2 160 102
+    end
+    """
+  expect replay_text(text, "--rejoin --min-sensors 2 --events") == 0
+  expect Stdout.out == """
+    Replayed 6 pulses in 8 batches on 3 sensors.
+    Silent sensors: none
+    Refused batches: 1
+      line 9: 0:2 went backward
+
+    Recorded batches
+      replacement: 2 events, 1 late pulse dropped
+      old module:  2 events, 0 late pulses dropped
+      1 same, 0 lost, 0 split, 1 changed, 0 extra
+      changed: 425 to 725 ns, 2 pulses
+        old event 100 to 725 ns
+        added 0:0-325 0:2-25
+      event: 425 to 725 ns, 2 pulses, waited 8,275 ns for 0:2
+        0:2+0 0:1+275
+      event: 2,500 to 2,800 ns, 2 pulses, waited 6,200 ns for 0:2
+        0:0+0 0:2+50
+
+    """
+}
+
+test "streams that return behind the last closed window are level, just after its end" {
+  text = """
+    detector 1 3
+    clock 0:0 0 0
+    clock 0:1 0 0
+    clock 0:2 0 0
+    batch 1000 0:0 silent 4
+    batch 1000 0:1 silent 5
+    batch 1000 0:2 silent
+    batch 3000 0:1 10 101
+    batch 3000 0:0 12 100
+    batch 3000 0:2 silent 6 7 102
+    end
+    """
+  expect replay_text(text, "--rejoin --events") == 0
+  expect Stdout.out == """
+    Replayed 7 pulses in 6 batches on 3 sensors.
+    Silent sensors: 0:2
+    Refused batches: 0
+
+    Recorded batches
+      replacement: 1 event, 2 late pulses dropped
+      old module:  2 events, 0 late pulses dropped
+      1 same, 0 lost, 0 split, 0 changed, 1 extra
+      extra: 100 to 400 ns, 4 pulses
+      event: 2,500 to 2,800 ns, 3 pulses, waited until the end for 0:0
+        0:0+0 0:1+25 0:2+50
+
+    """
+}

@@ -17,6 +17,17 @@ grep -q '^  event: ' rejoined
 sed '1d; s/, waited .*//' waited > expected
 sed '1d; s/, waited .*//' rejoined | cmp - expected
 
+# Every hub restarts at once. The late strings come back behind windows that the others have closed.
+"$PROGRAM" --batch 4 --duration 1s --silent-sensors 0 --save run.txt > out
+awk '$1 == "batch" && $2 >= 200e6 && $2 < 250e6 {
+  if (!reported[$3]++) print $1, $2, $3, "silent"
+  next
+} 1' run.txt > restart.txt
+"$PROGRAM" --replay restart.txt --rejoin > out
+grep -q '^Refused batches: 0$' out
+grep -q '^  replacement: 170 events, 343 late pulses dropped$' out
+grep -q '^  old module:  169 events, ' out
+
 # A return mustn't cost more for those before it, or for the pulses in a window that's still open.
 # Here 0:1 returns 100,000 times, each time behind 100,000 such pulses.
 flapping() {
