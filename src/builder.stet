@@ -35,6 +35,7 @@ spec fn are_in_step(merging: Merger, grouping: Grouper) -> Bool {
 pub spec fn Builder.trigger(self) -> Trigger { @grouping.trigger }
 pub spec fn Builder.streams(self) -> [Progress] { @merging.streams }
 pub spec fn Builder.allows_rejoin(self) -> Bool { @merging.allows_rejoin }
+pub spec fn Builder.accepts(self, batch: Batch) -> Bool { @merging.accepts(batch) }
 pub spec fn Builder.can_rejoin(self, batch: Batch) -> Bool { @merging.can_rejoin(batch) }
 pub spec fn Builder.promised(self) -> [Time] { @merging.promised }
 pub spec fn Builder.merged(self) -> [Pulse] { @grouping.seen }
@@ -77,6 +78,7 @@ pub fn Builder.new(trigger: Trigger, allows_rejoin: Bool = false) -> Builder {
 // Returns the events that this batch completes. It fails with a merger.Refusal if the batch doesn't
 // follow its stream's last one, or rejoins behind a closed window.
 pub fn Builder.add(edit self, batch: Batch) -> List<Event> {
+  claim succeeds == (old self).accepts(batch)
   claim succeeds == (batch.follows((old self).streams()) or (old self).can_rejoin(batch))
   claim if fails { identical(self, old self) }
   claim @trigger() == (old self).trigger() and @allows_rejoin() == (old self).allows_rejoin()

@@ -88,6 +88,15 @@ pub type Merger {
 
 pub spec fn Merger.held(self) -> [Pulse] { @waiting.items() }
 
+// A batch has to hold only its own sensor's pulses, and keep that stream's last promise. Nothing
+// that the other streams have done counts against it.
+pub spec fn Merger.accepts(self, batch: Batch) -> Bool {
+  @streams.get(batch.sensor) is some(stream)
+    and (@allows_rejoin or stream is not :silent)
+    and batch.is_from(@promised[batch.sensor])
+    and every pulse in batch.pulses { pulse.sensor == batch.sensor }
+}
+
 // A silent stream may return with its own pulses, if it keeps its last promise and doesn't go back
 // into the time that has been released.
 pub spec fn Merger.can_rejoin(self, batch: Batch) -> Bool {

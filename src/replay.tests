@@ -176,3 +176,16 @@ test "allowing sensors to rejoin changes nothing if none tries" (seed: u64) {
   case.batches = batches
   expect Case { ..case, allows_rejoin: true }.replay() == case.replay()
 }
+
+test "no sensor is refused or kept silent for what the others have sent" (seed: u64) {
+  var rng = random.new(seed)
+  case = random_case(edit rng, allows_rejoin: true)
+  (together, _) = case.replay()
+  for sensor in 0..4 {
+    batches = case.batches.filter(batch => batch.sensor == sensor)
+    (alone, _) = Case { ..case, batches }.replay()
+    refused = together.refused.filter(batch => batch.sensor == sensor)
+    expect refused.map(batch => batch.reason) == alone.refused.map(batch => batch.reason)
+    expect together.silent_sensors.has(sensor) == alone.silent_sensors.has(sensor)
+  }
+}
