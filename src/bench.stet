@@ -16,7 +16,7 @@ pub data Trial {
   new_events: List<Event>,
   waits: List<Wait>,  // one for each new event
   old_events: List<Event>,
-  dropped_pulses: Size,
+  old_dropped: Size,
 }
 
 // Why a hub's batch is refused. The first that fits is given.
@@ -146,6 +146,6 @@ pub fn Bench.finish(take self) -> Trial {
   @new_events.append(events)
 
   Bench { old_builder, new_events, waits, old_events, .. } = take self
-  dropped_pulses = old_builder.dropped_pulses()
-  Trial { new_events, waits, old_events: old_events + old_builder.finish(), dropped_pulses }
+  old_dropped = old_builder.dropped_pulses()
+  Trial { new_events, waits, old_events: old_events + old_builder.finish(), old_dropped }
 }

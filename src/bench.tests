@@ -41,7 +41,7 @@ test "a refused batch's good pulse is in no event, and makes no other pulse late
   builders.send(batch_of(2, 120, [104]))
   trial = builders.finish()
   expect trial.new_events.map(event => event.span.start) == [100]
-  expect trial.old_events == trial.new_events and trial.dropped_pulses == 0
+  expect trial.old_events == trial.new_events and trial.old_dropped == 0
 }
 
 test "an event waits for the batch that brings it out, even one that arrives before its end" {
@@ -74,5 +74,5 @@ test "a bad returning batch gets the first reason that fits, and leaves its sens
   builders.send(batch_of(2, 160, [150]))
   trial = builders.finish()
   expect trial.waits == [Wait.for_batch(2, -700), :for_batch(2, -1200)]
-  expect trial.old_events == trial.new_events and trial.dropped_pulses == 0
+  expect trial.old_events == trial.new_events and trial.old_dropped == 0
 }

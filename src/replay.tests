@@ -125,7 +125,7 @@ fn Case.model_replay(self) -> (Tally, Trial) {
     new_events,
     waits: model.waits(new_events, @trigger.window_ns, @clocks, accepted),
     old_events: model.events(@trigger, kept),
-    dropped_pulses: seen.size - kept.size,
+    old_dropped: seen.size - kept.size,
   }
 
   var silent_sensors = Set<Sensor>()

@@ -45,7 +45,7 @@ pub fn describe_trial(trial: Trial, detector: Detector, lists_events: Bool) -> T
   )
   var lines: List<Text> = [
     "  replacement: {count(trial.new_events.size, "event")}",
-    "  old module:  {count(trial.old_events.size, "event")}, {count(trial.dropped_pulses, "late pulse")} dropped",
+    "  old module:  {count(trial.old_events.size, "event")}, {count(trial.old_dropped, "late pulse")} dropped",
     "  {totals.join(", ")}",
   ]
   for finding in findings {

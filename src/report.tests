@@ -14,7 +14,7 @@ test "each kind of difference is listed, and events that are the same are only c
     new_events: [p[0..1], p[1..2], p[2..5], p[6..8]].map(event_of),
     waits: List.filled(4, Wait.until_end(0)),
     old_events: [p[0..1], p[2..3], p[4..5], p[5..7], p[8..10]].map(event_of),
-    dropped_pulses: 3,
+    old_dropped: 3,
   }
 
   expect describe_trial(outcome, Detector { width: 2, levels: 3 }, lists_events: false) == """
@@ -39,7 +39,7 @@ test "events are listed last, each with its wait and its pulses" {
   p = List.filled_by(4, id => Pulse { time: 1500 * id, sensor: id, id })
   new_events = [p[0..2], p[2..3], p[3..4]].map(event_of)
   waits: List<Wait> = [:for_batch(5, 8600), :for_batch(0, -2010), :until_end(11)]
-  outcome = Trial { new_events, waits, old_events: new_events[..2], dropped_pulses: 1 }
+  outcome = Trial { new_events, waits, old_events: new_events[..2], old_dropped: 1 }
   expect describe_trial(outcome, Detector { width: 2, levels: 3 }, lists_events: true) == """
       replacement: 3 events
       old module:  2 events, 1 late pulse dropped
@@ -82,7 +82,7 @@ test "every difference is listed in full, and the totals count them" (seed: u64)
 
   [same, lost, split, changed, extra] = counts
   waits = new_events.map(_ => Wait.until_end(0))
-  outcome = Trial { new_events, waits, old_events, dropped_pulses: 0 }
+  outcome = Trial { new_events, waits, old_events, old_dropped: 0 }
   text = describe_trial(outcome, Detector { width: 2, levels: 3 }, lists_events: false)
   expect text.lines()[2..].join("\n")
     == "  {same} same, {lost} lost, {split} split, {changed} changed, {extra} extra{listing}"

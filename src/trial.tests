@@ -27,7 +27,7 @@ test "the builders agree if the old one holds pulses long enough" (
   run = Run(if is_crowded { crowded } else { bright }, faults, edit rng)
   trigger = Trigger { detector: small, window_ns: 25 * ticks, min_sensors }
   trial = run_trial(run, trigger, long_hold_ns, BatchSizes { low: 1, high: 5 }, rng)
-  expect trial.dropped_pulses == 0
+  expect trial.old_dropped == 0
   expect trial.old_events == trial.new_events
 }
 
@@ -40,7 +40,7 @@ test "they agree with a hold of two ticks, if no pulse is late" (
   run = Run(crowded, Faults { ..faults, late_strings: 0 }, edit rng)
   trigger = Trigger { detector: small, window_ns: 25 * ticks, min_sensors }
   trial = run_trial(run, trigger, 50, BatchSizes { low: 1, high: 1 }, rng)
-  expect trial.dropped_pulses == 0
+  expect trial.old_dropped == 0
   expect trial.old_events == trial.new_events
 }
 
@@ -83,7 +83,7 @@ pub fn model_trial(
     new_events,
     waits: model.waits(new_events, trigger.window_ns, run.clocks(), sent),
     old_events: model.events(trigger, kept),
-    dropped_pulses: seen.size - kept.size,
+    old_dropped: seen.size - kept.size,
   }
 }
 
@@ -106,7 +106,7 @@ fn checked_lossy_trial(seed: u64) -> Trial {
   expect trial.new_events == expected.new_events
   expect trial.waits == expected.waits
   expect trial.old_events == expected.old_events
-  expect trial.dropped_pulses == expected.dropped_pulses
+  expect trial.old_dropped == expected.old_dropped
   trial
 }
 
