@@ -1,21 +1,17 @@
 # Notes
 
 ## Open questions
-- **What should become of a sensor that rejoins behind a window that has already closed?** Taking its
-  batch would break rule 3, 4 or 6, and waiting for it would break rule 5. So here the whole batch is
-  refused as `too late`, even if only its REACHED is behind. A string that always lags behind all the
-  others may then never get back in. It could if it were made active at a later time than it gave,
-  and lost its pulses from before then, but the ticket has it active at its REACHED.
+None.
 
 ## Rules that must always hold
 1. No pulse belongs to two events.
 2. Every event has pulses from enough distinct neighboring sensors within one window. One stream
    never counts as several sensors.
 3. No flash is lost or cut: a window with enough neighbors is in one event, with all its pulses.
-4. A window closes only after every active stream has passed its end.
+4. A window closes only after every active stream has passed its end, and never opens again.
 5. A silent stream holds nothing up.
 6. Changing the batch sizes, or the order in which streams arrive, never changes the replacement's
-   events. That holds for a recording's accepted pulses too, as does every rule above.
+   events. In a replay, that holds for the pulses that it keeps, as does every rule above.
 7. A run's time follows its number of readings, and not how many pulses share a window.
 8. A refused batch changes nothing for either builder.
 9. Replaying a saved trial with the same window, threshold and hold refuses nothing, and repeats its
@@ -23,6 +19,9 @@
 10. A save that fails leaves any earlier file intact.
 11. `--rejoin` changes nothing unless a sensor sends a batch after falling silent.
 12. A returning batch that's refused leaves its sensor silent.
+13. No batch is refused for what other sensors have sent.
+14. The old module gets every accepted pulse, and the replacement either keeps it or counts it as
+    dropped. Without `--rejoin`, the replacement drops none.
 
 ## Other rules
 - A stream is active until its hub reports it silent, or the run ends. There's no timeout, so one
@@ -34,8 +33,7 @@
 - A stream that has only reached a window's end hasn't passed it, since it may still send a tie.
 - An event's pulses are ordered by time, then sensor, then id.
 - Without `--rejoin`, a silent sensor stays silent for the rest of the run.
-- With it, a returning batch is `too late` if a pulse or REACHED is at or before the end of a closed
-  window, whether or not that triggered. Every other reason comes first.
+- With it, a pulse that the replacement drops opens no window, so it makes no other pulse late.
 - A replay's first line counts all of the detector's sensors, but only accepted pulses and batches.
 - A batch comes from one sensor, and its size counts pulses and heartbeats. A sensor has a heartbeat
   every millisecond. With a range such as `--batch 1-16`, each batch's size is random.

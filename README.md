@@ -89,7 +89,6 @@ goes on without it:
 2. `already silent`, unless `--rejoin` is given.
 3. `went backward`: a pulse or REACHED is below the last accepted REACHED that its stream gave as a
    number.
-4. `too late`, only with `--rejoin`: see below.
 
 There are two limits. Equal readings that are accepted are separate pulses, so a pulse that a hub
 sends again is kept twice unless its stream has passed it. And a clock that has wrapped is
@@ -105,14 +104,20 @@ returning batch's pulses go to both builders, and its stream is active again at 
 events wait for it as for any other. If its REACHED is `silent`, its pulses count and the sensor
 stays silent. `Silent sensors:` lists those that are silent when the recording ends.
 
-The limit is that nothing waits for a silent sensor, so windows close without it, and a closed window
-never opens again. A returning batch is refused as `too late` if a pulse or REACHED, in corrected
-time, is at or before the end of any pulse's window that has closed, whether or not it triggered.
-Once every sensor is silent, that's the window of every pulse so far.
+Nothing waits for a silent sensor, so windows close without it, and a closed window never opens
+again. That goes for the window of any pulse that the replacement has kept, whether or not it
+triggered. Once every sensor is silent, all of those are closed. A sensor may still return behind
+them:
 
-A returning batch that's refused, for any reason, loses all its pulses and leaves its sensor silent.
-The next one is tried afresh. But a string that always arrives later than all the active ones may be
-`too late` every time, and never get back in.
+- The replacement drops each pulse that, in corrected time, is at or before the end of a window that
+  closed before its batch came. That may be the returning batch or a later one. If it dropped any,
+  its line says so, as in `replacement: 170 events, 343 late pulses dropped`.
+- The old module gets those pulses too, and the report's first line counts them.
+- If REACHED is at or before the last closed window's end, the stream counts as having reached the
+  nanosecond after that end, for waits too. `went backward` still goes by the number that it gave.
+
+The limit is that batch sizes and order of arrival can change which pulses are dropped after a
+return, and so can change the replacement's events.
 
 ## What an event is
 
@@ -139,15 +144,16 @@ they close a window:
 - Every window with enough of them is in an event, with all its pulses.
 - Neighbors are exactly the sensors described above, and a window starts at its pulse and lasts
   `--window-ns` (src/detector.stet, src/coincidence.stet).
-- A window closes only after every active stream has passed its end. No stream is active once the
-  run has ended.
+- A window closes only after every active stream has passed its end, and never opens again. No
+  stream is active once the run has ended.
 - A silent stream holds nothing up. An event comes out with the very batch that leaves every active
   stream more than one window past the event's end. Once all are silent, every event is out.
-- Two runs that accept the same pulses end with the same events, whatever their batch sizes and
+- Two runs that keep the same pulses end with the same events, whatever their batch sizes and
   order of arrival.
 
-Those rules cover only the pulses that were accepted. With `--rejoin`, batch sizes and order of
-arrival can change which pulses are refused as `too late`, and so can change the events.
+Those rules cover the pulses that the replacement keeps. It drops exactly the accepted pulses that
+are at or before the end of a window that had already closed, and counts them. Without `--rejoin`, it
+drops none.
 
 **Refusals** (src/builder.stet, src/bench.stet):
 
@@ -155,8 +161,7 @@ arrival can change which pulses are refused as `too late`, and so can change the
 - A batch is refused exactly when one of these holds, and for the first that does:
   1. `before the run`: its clock correction fails.
   2. `already silent`: its sensor is silent, without `--rejoin`.
-  3. `went backward`: it goes back before the last time that its stream had reached.
-  4. `too late`: its sensor is returning, and it goes back as far as the end of a closed window.
+  3. `went backward`: it goes back before the last time that its stream really gave.
 - The replacement also refuses a batch from an unknown sensor, or with another sensor's pulse.
 
 **Trials and replays** (src/trial.stet, src/replay.stet, src/bench.stet, src/legacy.stet):
@@ -164,7 +169,8 @@ arrival can change which pulses are refused as `too late`, and so can change the
 - Every batch that's delivered or read is tried, in order, even if it has no pulses. In a replay,
   the accepted and refused batches add up to those that were read.
 - Both builders get every accepted pulse once, under its own sensor, and get no others.
-- The replacement's events are returned just as it built them, with none left out.
+- The replacement's events are returned just as it built them, with none left out, and so is its
+  count of dropped pulses.
 - Each event gets one wait, with the sensor and the length described above.
 - In a simulated trial, the replacement gets each batch's pulses and REACHED just as the C code
   corrected them, by that sensor's clock. In a replay, that's only tested.

@@ -15,8 +15,9 @@ pub type Wait =
 pub data Trial {
   new_events: List<Event>,
   waits: List<Wait>,  // one for each new event
+  new_dropped: Size,  // pulses that came too late for the replacement
   old_events: List<Event>,
-  old_dropped: Size,
+  old_dropped: Size,  // pulses that came too late for the old module
 }
 
 // Why a hub's batch is refused. The first that fits is given.
@@ -24,7 +25,6 @@ pub table BadBatch | description: Str {
   before_the_run   | "before the run"
   already_silent   | "already silent"
   went_backward    | "went backward"
-  too_late         | "too late"
 }
 
 pub type Bench {
@@ -69,13 +69,8 @@ pub fn Bench.send(edit self, batch: RawBatch) {
   claim every correct_batch returned timed {
     earlier = (old self).new_builder
     was_silent = earlier.streams().get(batch.sensor) is some(:silent)
-    succeeds == (timed.follows(earlier.streams()) or earlier.can_rejoin(timed))
+    succeeds == earlier.accepts(timed)
       and (fails BadBatch.already_silent) == (was_silent and not earlier.allows_rejoin())
-      and (fails BadBatch.too_late)
-        == (fails
-          and was_silent
-          and earlier.allows_rejoin()
-          and timed.is_from(earlier.promised()[batch.sensor]))
   }
 
   claim @clocks == old @clocks and @new_builder.trigger() == (old self).new_builder.trigger()
@@ -102,7 +97,6 @@ pub fn Bench.send(edit self, batch: RawBatch) {
     match refusal {
       :already_silent => fail BadBatch.already_silent
       :went_backward => fail BadBatch.went_backward
-      :too_late => fail BadBatch.too_late
       :unknown_sensor | :wrong_sensor => panic("a raw batch is from one sensor, which has a clock")
     }
   }
@@ -125,8 +119,11 @@ pub fn Bench.finish(take self) -> Trial {
   claim any finished: Builder {
     finished.is_finished()
       and finished.trigger() == (old self).new_builder.trigger()
+      and finished.allows_rejoin() == (old self).new_builder.allows_rejoin()
       and finished.received == (old self).new_builder.received
+      and finished.kept == (old self).new_builder.kept
       and finished.emitted() == result.new_events
+      and finished.dropped_pulses == result.new_dropped
   }
 
   claim result.waits.size == result.new_events.size
@@ -145,7 +142,14 @@ pub fn Bench.finish(take self) -> Trial {
   )
   @new_events.append(events)
 
+  new_dropped = @new_builder.dropped_pulses
   Bench { old_builder, new_events, waits, old_events, .. } = take self
   old_dropped = old_builder.dropped_pulses()
-  Trial { new_events, waits, old_events: old_events + old_builder.finish(), old_dropped }
+  Trial {
+    new_events,
+    waits,
+    new_dropped,
+    old_events: old_events + old_builder.finish(),
+    old_dropped,
+  }
 }

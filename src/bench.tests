@@ -66,10 +66,9 @@ test "a bad returning batch gets the first reason that fits, and leaves its sens
   var builders = three_sensors(allows_rejoin: true)
   builders.send(batch_of(0, 120))
   for sensor in 0..2 { builders.send(batch_of(sensor, none)) }
-  builders.send(batch_of(2, 140, [130]))  // This closes the window from 130 to 134.
+  builders.send(batch_of(2, 140, [130]))
   expect builders.send(batch_of(0, 134, [9000, 119, 99])) fails :before_the_run
   expect builders.send(batch_of(0, 134, [9000, 119])) fails :went_backward
-  expect builders.send(batch_of(0, 134, [9000])) fails :too_late
 
   builders.send(batch_of(2, 160, [150]))
   trial = builders.finish()

@@ -4,17 +4,22 @@ part proofs/builder
 import ./coincidence { Trigger }
 import ./detector { Sensor }
 import ./grouper { Event, Grouper, are_events_of }
-import ./merger { Batch, Merger, Progress, end_of_time, is_sorted_between }
-import ./timeline { Pulse, Span, Time }
+import ./merger { Batch, Horizon, Merger, Progress, end_of_time, is_sorted_between }
+import ./timeline { Pulse, Span, pulses_since }
 
 pub type Builder {
   merging: Merger,
   grouping: Grouper,
-  pub readonly received: ProofOnly<List<Pulse>> = proof_only([]),
+  pub readonly dropped_pulses: Size = 0,
+  pub readonly received: ProofOnly<List<Pulse>> = proof_only([]),  // the accepted batches' pulses
+  pub readonly kept: ProofOnly<List<Pulse>> = proof_only([]),      // those that weren't dropped
 }
+  claim @kept.size + @dropped_pulses == @received.size
+  claim every pulse in @kept { @received.has(pulse) }
+  claim @merging.allows_rejoin or @kept == @received
   claim are_in_step(@merging, @grouping) and @grouping.is_up_to_date(@merging.horizon)
-  claim @grouping.has_closed_windows_before(@merging.horizon, @received)
-  claim is_permutation(@grouping.seen + @merging.held(), @received)
+  claim @grouping.has_closed_windows_before(@merging.horizon, @kept)
+  claim is_permutation(@grouping.seen + @merging.held(), @kept)
   claim @merging.allows_rejoin or every event in @grouping.emitted {
     event.span.end + @grouping.trigger.window_ns < @merging.horizon
   }
@@ -36,13 +41,15 @@ pub spec fn Builder.trigger(self) -> Trigger { @grouping.trigger }
 pub spec fn Builder.streams(self) -> [Progress] { @merging.streams }
 pub spec fn Builder.allows_rejoin(self) -> Bool { @merging.allows_rejoin }
 pub spec fn Builder.accepts(self, batch: Batch) -> Bool { @merging.accepts(batch) }
-pub spec fn Builder.can_rejoin(self, batch: Batch) -> Bool { @merging.can_rejoin(batch) }
-pub spec fn Builder.promised(self) -> [Time] { @merging.promised }
+pub spec fn Builder.promised(self) -> [Horizon] { @merging.promised }
 pub spec fn Builder.merged(self) -> [Pulse] { @grouping.seen }
 pub spec fn Builder.emitted(self) -> [Event] { @grouping.emitted }
 
+// The nanosecond after the last closed window's end, or 0 if none has closed.
+pub spec fn Builder.closed_until(self) -> Horizon { @grouping.horizon }
+
 pub spec fn Builder.has_closed_window_of(self, opener: Pulse) -> Bool {
-  opener.time + @trigger().window_ns < @grouping.horizon
+  opener.time + @trigger().window_ns < @closed_until()
 }
 
 // The triggered windows that have closed so far, joined.
@@ -50,9 +57,9 @@ pub spec fn Builder.closed_spans(self) -> [Span] {
   @emitted().map(event => event.span) + @grouping.open_spans
 }
 
-// Every pulse that came in has been merged, and all their events have come out.
+// Every pulse that was kept has been merged, and all their events have come out.
 pub spec fn Builder.is_finished(self) -> Bool {
-  is_permutation(@merged(), @received)
+  is_permutation(@merged(), @kept)
     and @merged().sorted((a, b) => a < b)
     and are_events_of(@emitted(), @trigger(), @merged())
 }
@@ -76,17 +83,23 @@ pub fn Builder.new(trigger: Trigger, allows_rejoin: Bool = false) -> Builder {
 }
 
 // Returns the events that this batch completes. It fails with a merger.Refusal if the batch doesn't
-// follow its stream's last one, or rejoins behind a closed window.
+// follow its stream's last one.
 pub fn Builder.add(edit self, batch: Batch) -> List<Event> {
   claim succeeds == (old self).accepts(batch)
-  claim succeeds == (batch.follows((old self).streams()) or (old self).can_rejoin(batch))
   claim if fails { identical(self, old self) }
   claim @trigger() == (old self).trigger() and @allows_rejoin() == (old self).allows_rejoin()
+
+  spec closed_until = (old self).closed_until()
   claim if succeeds {
-    @streams() == (old self).streams().with_item_at(batch.sensor, batch.progress)
+    progress = batch.progress.at_least(closed_until)
+    @streams() == (old self).streams().with_item_at(batch.sensor, progress)
   }
 
   claim if succeeds { @received == old @received + batch.pulses }
+  claim if succeeds {
+    @kept == old @kept + pulses_since(closed_until, batch.pulses)
+  }
+
   claim if succeeds { @emitted() == (old self).emitted() + result }
 
   // No event comes out early, and no window opens again.
@@ -103,9 +116,12 @@ pub fn Builder.add(edit self, batch: Batch) -> List<Event> {
   // One stream can't count as several sensors.
   claim every pulse in @received { pulse.sensor == batch.sensor or (old @received).has(pulse) }
 
-  @merging.add(batch)
+  @dropped_pulses += @merging.add(batch)
   @received = proof_only(@received + batch.pulses)
+  @kept = proof_only(@kept + pulses_since(closed_until, batch.pulses))
+  prove is_permutation(@grouping.seen + @merging.held(), @kept)
   close_passed_windows(edit @merging, edit @grouping)
+  prove is_permutation(@grouping.seen + @merging.held(), @kept)
   @grouping.take_events(@merging.horizon)
 }
 
@@ -132,7 +148,8 @@ pub fn Builder.furthest_behind(self) -> Sensor? {
 // Ends the run, and returns the remaining events.
 pub fn Builder.finish(edit self) -> List<Event> {
   claim @is_finished() and every stream in @streams() { stream is :silent }
-  claim @trigger() == (old self).trigger() and @received == old @received
+  claim @trigger() == (old self).trigger() and @allows_rejoin() == (old self).allows_rejoin()
+  claim @received == old @received and @kept == old @kept
   claim @emitted() == (old self).emitted() + result
 
   @merging.finish()
@@ -146,9 +163,9 @@ pub fn Builder.finish(edit self) -> List<Event> {
 fn close_passed_windows(edit merging: Merger, edit grouping: Grouper) {
   proved require are_in_step(merging, grouping)
 
-  spec received = (old grouping).seen + (old merging).held()
+  spec kept = (old grouping).seen + (old merging).held()
   claim are_in_step(merging, grouping) and (old grouping).horizon <= grouping.horizon
-  claim is_permutation(grouping.seen + merging.held(), received)
+  claim is_permutation(grouping.seen + merging.held(), kept)
   claim grouping.has_closed_windows_before(merging.horizon, grouping.seen + merging.held())
   claim grouping.trigger == (old grouping).trigger and grouping.emitted == (old grouping).emitted
 
@@ -160,7 +177,7 @@ fn close_passed_windows(edit merging: Merger, edit grouping: Grouper) {
 
     spec held = merging.held()
     pulses = merging.release(end + 1)
-    proof merging_loses_no_pulse(grouping.seen, held, pulses, merging.held(), received)
+    proof merging_loses_no_pulse(grouping.seen, held, pulses, merging.held(), kept)
     grouping.advance(pulses, end + 1)
   }
 }

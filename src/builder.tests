@@ -149,12 +149,21 @@ test "a sensor can rejoin just after the last closed window, even once all are s
   expect builder.add(batch_of(0, [10], each(:reached(16), :reached(1000), :silent))).is_empty()
 
   // A pulse at 15 would have made the window trigger.
-  expect builder.add(batch_of(1, [15], each(:reached(2000), :silent))) fails :too_late
-  expect builder.add(batch_of(1, [], :reached(15))) fails :too_late
+  expect builder.add(batch_of(1, [15], each(:reached(15), :reached(16), :silent))).is_empty()
 
   expect builder.add(batch_of(1, [16], :reached(16))).is_empty()
   expect builder.add(batch_of(2, [21], :silent)).is_empty()
   expect builder.finish().map(event => event.span) == [Span { start: 16, end: 21 }]
+  expect builder.dropped_pulses == 1
+}
+
+test "a sensor can rejoin behind a window that ends after the latest time" {
+  latest = (1 << 53) - 1
+  var builder = Builder(Trigger { ..one_string(0, 1), window_ns: latest }, allows_rejoin: true)
+  for sensor in 0..sensor_count { _ = builder.add(batch_of(sensor, [latest], :silent)) }
+  expect builder.add(batch_of(1, [0, latest], :reached(0))).is_empty()
+  expect builder.furthest_behind() == 1 and builder.dropped_pulses == 2
+  expect builder.finish().is_empty()
 }
 
 test "a returning pulse may come before those of a window that's still open" {

@@ -4,7 +4,7 @@ part proofs/grouper
 import ./coincidence { Counter, Trigger }
 import ./joining { are_apart, are_in_start_order, joined, with_window }
 import ./merger { Horizon, end_of_time }
-import ./timeline { Pulse, Span, is_in_time_order, pulses_during }
+import ./timeline { Pulse, Span, is_in_time_order, pulses_during, pulses_since }
 
 // A window's start and its length are each a Time.
 const after_every_window = 1 << 54
@@ -20,10 +20,6 @@ pub spec fn triggered_windows(trigger: Trigger, openers: [Pulse], pulses: [Pulse
 // The pulses whose windows end before the horizon.
 spec fn closed_openers(trigger: Trigger, pulses: [Pulse], horizon: Int) -> [Pulse] {
   pulses.filter(pulse => pulse.time + trigger.window_ns < horizon)
-}
-
-spec fn pulses_since(time: Int, pulses: [Pulse]) -> [Pulse] {
-  pulses.filter(pulse => time <= pulse.time)
 }
 
 pub type Grouper {

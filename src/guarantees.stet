@@ -2,7 +2,6 @@
 import ./builder { Builder }
 import ./grouper { Event, triggered_windows, windows_are_in_order }
 import ./joining { joined }
-import ./merger { Batch }
 import ./timeline { Pulse, Span, is_in_time_order, pulses_during }
 
 pub proof fn no_pulse_is_in_two_events(run: Builder, first: Size, second: Size) {
@@ -35,10 +34,10 @@ pub proof fn each_event_has_enough_neighbors(run: Builder, index: Size) {
 }
 
 pub proof fn no_flash_is_lost_or_cut(run: Builder, opener: Pulse) {
-  require run.is_finished(), run.received.has(opener)
+  require run.is_finished(), run.kept.has(opener)
   require run.trigger().has_enough_sensors(opener, run.merged())
   claim any event in run.emitted() {
-    every pulse in run.received {
+    every pulse in run.kept {
       if opener.time <= pulse.time <= opener.time + run.trigger().window_ns {
         event.pulses.has(pulse)
       }
@@ -66,13 +65,11 @@ pub proof fn no_stream_is_active_behind_a_closed_window(run: Builder, opener: Pu
   claim run.active_streams_have_passed(opener.time + run.trigger().window_ns)
 }
 
-// So silence alone never keeps a sensor out, even if every stream is silent.
-pub proof fn only_a_closed_window_makes_a_return_too_late(run: Builder, batch: Batch) {
-  require run.allows_rejoin(), run.streams().get(batch.sensor) is some(:silent)
-  require every pulse in batch.pulses { pulse.sensor == batch.sensor }
-  require batch.is_from(run.promised()[batch.sensor])
-  claim run.can_rejoin(batch) == every opener in run.received {
-    if run.has_closed_window_of(opener) { batch.is_from(opener.time + run.trigger().window_ns + 1) }
+// Builder.add drops the pulses from before `closed_until`. So silence alone never costs a pulse,
+// even if every stream is silent.
+pub proof fn only_a_closed_window_makes_a_pulse_late(run: Builder, pulse: Pulse) {
+  claim (pulse.time < run.closed_until()) == any opener in run.kept {
+    run.has_closed_window_of(opener) and pulse.time <= opener.time + run.trigger().window_ns
   }
 }
 
@@ -86,7 +83,7 @@ pub proof fn events_wait_only_for_active_streams(
   event: Event,
 ) {
   require whole.is_finished(), whole.trigger() == run.trigger(), whole.emitted().has(event)
-  require is_permutation(whole.received, run.received + later)
+  require is_permutation(whole.kept, run.kept + later)
   require every pulse in later {
     run.streams().get(pulse.sensor) is some(:reached(time)) and time <= pulse.time
   }
@@ -110,7 +107,7 @@ pub proof fn nothing_waits_once_every_stream_is_silent(run: Builder) {
 
 pub proof fn batching_never_changes_events(a: Builder, b: Builder) {
   require a.is_finished(), b.is_finished(), a.trigger() == b.trigger()
-  require is_permutation(a.received, b.received)
+  require is_permutation(a.kept, b.kept)
   claim a.emitted() == b.emitted()
 
   permutation_sorted(a.merged(), b.merged(), (x, y) => x < y)

@@ -582,28 +582,33 @@ test "the old module may drop a returning pulse as late" {
     """
 }
 
-test "a return is too late for an event that's out, but not because every sensor was silent" {
+test "a returning pulse is late for an event that's out, but not because every sensor was silent" {
   text = """
     detector 1 2
     clock 0:0 0 0
     clock 0:1 0 0
     batch 1000 0:1 silent
     batch 3000 0:0 silent 100
-    batch 4000 0:1 200 112
+    batch 4000 0:1 113 112
     batch 5000 0:1 200 113
     end
     """
   expect replay_text(text, "--rejoin --min-sensors 1 --events") == 0
   expect Stdout.out == """
-    Replayed 2 pulses in 3 batches on 2 sensors.
+    Replayed 3 pulses in 4 batches on 2 sensors.
     Silent sensors: 0:0
-    Refused batches: 1
-      line 6: 0:1 too late
+    Refused batches: 0
 
     Recorded batches
-      replacement: 2 events
-      old module:  2 events, 0 late pulses dropped
-      2 same, 0 lost, 0 split, 0 changed, 0 extra
+      replacement: 2 events, 1 late pulse dropped
+      old module:  1 event, 0 late pulses dropped
+      0 same, 0 lost, 0 split, 2 changed, 0 extra
+      changed: 2,500 to 2,800 ns, 1 pulse
+        old event 2,500 to 3,125 ns
+        added 0:1+300 0:1+325
+      changed: 2,825 to 3,125 ns, 1 pulse
+        old event 2,500 to 3,125 ns
+        added 0:0-325 0:1-25
       event: 2,500 to 2,800 ns, 1 pulse, waited 200 ns for 0:0
         0:0+0
       event: 2,825 to 3,125 ns, 1 pulse, waited 1,875 ns for 0:1

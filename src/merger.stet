@@ -1,16 +1,16 @@
 // Merges the sensors' streams into one, in time order. A pulse waits here until no active stream
 // could still send an earlier one.
 import ./detector { Sensor }
-import ./timeline { Pulse, Time }
+import ./timeline { Pulse, Time, pulses_since }
 
 pub type Progress =
-  | reached(Time)  // The stream has sent every pulse from before this time.
-  | silent         // The stream has sent all that it will, unless it rejoins.
+  | reached(Horizon)  // The stream has sent every pulse from before this time.
+  | silent            // The stream has sent all that it will, unless it rejoins.
 
 // One delivery from a sensor, and how far its stream has come after it.
 pub data Batch { sensor: Sensor, pulses: List<Pulse>, progress: Progress }
 
-pub type Refusal = unknown_sensor | already_silent | wrong_sensor | went_backward | too_late
+pub type Refusal = unknown_sensor | already_silent | wrong_sensor | went_backward
 
 // This is later than the end of any window, with room to spare.
 pub const end_of_time = 1 << 60
@@ -25,18 +25,16 @@ pub fn Progress.horizon(self) -> Horizon {
   }
 }
 
+pub fn Progress.at_least(self, earliest: Horizon) -> Progress {
+  match self {
+    :reached(time) => :reached(max(time, earliest))
+    :silent => :silent
+  }
+}
+
 pub spec fn is_slowest(horizon: Int, streams: [Progress]) -> Bool {
   every stream in streams { horizon <= stream.horizon() }
     and (horizon == end_of_time or any stream in streams { horizon == stream.horizon() })
-}
-
-// A batch has to come from an active stream, hold only that sensor's pulses, and keep that stream's
-// earlier promise.
-pub spec fn Batch.follows(self, streams: [Progress]) -> Bool {
-  @sensor < streams.size
-    and streams[@sensor] is :reached(time)
-    and time <= @progress.horizon()
-    and every pulse in @pulses { pulse.sensor == @sensor and time <= pulse.time }
 }
 
 // Neither its pulses nor its progress are earlier than this time.
@@ -70,17 +68,22 @@ spec fn is_sighted(sensor: Int, sightings: [Sighting]) -> Bool {
 
 pub type Merger {
   pub readonly allows_rejoin: Bool,
-  pub readonly streams: List<Progress>,
-  pub readonly promised: List<Time>,  // the last time that each stream reached, even if it's silent
-  pub readonly horizon: Horizon,  // No active stream can send a pulse from before this time.
+  pub readonly streams: List<Progress>,  // how far each counts as having come
+  pub readonly promised: List<Horizon>,  // the last time that each really gave, even if it's silent
+  pub readonly horizon: Horizon,  // No active stream can add a pulse from before this time.
   pub readonly released_until: Horizon = 0,  // Every pulse from before this time has been released.
   waiting: Heap<Pulse>,
   sightings: Sightings,
 }
   claim @sightings.are_of(@streams) and @promised.size == @streams.size
-  claim every sighting in @sightings.heap.items() { sighting.horizon <= @promised[sighting.sensor] }
+  claim every sighting in @sightings.heap.items() {
+    sighting.horizon <= max(@promised[sighting.sensor], @released_until)
+  }
   claim every sensor, stream in @streams {
-    if stream is :reached(time) { time == @promised[sensor] }
+    if stream is :reached(time) {
+      time == max(@promised[sensor], @released_until)
+        and (@allows_rejoin or time == @promised[sensor])
+    }
   }
   claim is_slowest(@horizon, @streams) and @released_until <= @horizon
   claim is_heap(@waiting.items(), (a, b) => a < b)
@@ -97,37 +100,32 @@ pub spec fn Merger.accepts(self, batch: Batch) -> Bool {
     and every pulse in batch.pulses { pulse.sensor == batch.sensor }
 }
 
-// A silent stream may return with its own pulses, if it keeps its last promise and doesn't go back
-// into the time that has been released.
-pub spec fn Merger.can_rejoin(self, batch: Batch) -> Bool {
-  @allows_rejoin
-    and @streams.get(batch.sensor) is some(:silent)
-    and batch.is_from(@promised[batch.sensor])
-    and batch.is_from(@released_until)
-    and every pulse in batch.pulses { pulse.sensor == batch.sensor }
-}
-
 pub fn Merger.new(sensor_count: Size, allows_rejoin: Bool = false) -> Merger {
   claim result.held().size == 0 and result.released_until == 0
   claim result.streams.size == sensor_count and result.allows_rejoin == allows_rejoin
   claim every stream in result.streams { stream == :reached(0) }
 
   streams = List.filled(sensor_count, Progress.reached(0))
-  promised: List<Time> = List.filled(sensor_count, 0)
+  promised: List<Horizon> = List.filled(sensor_count, 0)
   var sightings = Sightings { heap: Heap(), is_in_heap: List.filled(sensor_count, false) }
   for sensor in 0..sensor_count { sightings.watch(sensor) }
   horizon = sightings.slowest(streams)
   Merger { allows_rejoin, streams, promised, horizon, waiting: Heap(), sightings }
 }
 
-pub fn Merger.add(edit self, batch: Batch) {
-  claim succeeds == (batch.follows(old @streams) or (old self).can_rejoin(batch))
+// Nothing waits for a silent stream, so one that rejoins may be behind what has been released. Its
+// pulses from that time are dropped, and this returns how many.
+pub fn Merger.add(edit self, batch: Batch) -> Size {
+  claim succeeds == (old self).accepts(batch)
   claim if fails { identical(self, old self) }
   claim if succeeds {
-    @streams == (old @streams).with_item_at(batch.sensor, batch.progress)
+    @streams == (old @streams).with_item_at(batch.sensor, batch.progress.at_least(@released_until))
   }
 
-  claim if succeeds { is_permutation(@held(), (old self).held() + batch.pulses) }
+  spec kept = pulses_since(old @released_until, batch.pulses)
+  claim if succeeds { is_permutation(@held(), (old self).held() + kept) }
+  claim if succeeds { kept.size + result == batch.pulses.size }
+  claim if succeeds and not @allows_rejoin { kept == batch.pulses }
 
   claim @released_until == old @released_until and @allows_rejoin == old @allows_rejoin
   claim @promised
@@ -142,17 +140,15 @@ pub fn Merger.add(edit self, batch: Batch) {
   if batch.pulses.any(pulse => pulse.sensor != batch.sensor) { fail Refusal.wrong_sensor }
   if not batch.is_from(@promised[batch.sensor]) { fail Refusal.went_backward }
 
-  // Nothing waited for this stream while it was silent.
-  if before is :silent and not batch.is_from(@released_until) { fail Refusal.too_late }
-
-  hold(edit @waiting, batch.pulses)
-  @streams[batch.sensor] = batch.progress
+  hold(edit @waiting, batch.pulses, @released_until)
+  @streams[batch.sensor] = batch.progress.at_least(@released_until)
   if batch.progress is :reached(time) {
     @promised[batch.sensor] = time
     @sightings.watch(batch.sensor)
   }
 
   @horizon = @sightings.slowest(@streams)
+  batch.pulses.count(pulse => pulse.time < @released_until)
 }
 
 // Ends the run. Every stream falls silent, so all the pulses that are waiting can be released.
@@ -219,15 +215,18 @@ fn Sightings.slowest(edit self, streams: [Progress]) -> Horizon {
   end_of_time
 }
 
-fn hold(edit waiting: Heap<Pulse>, pulses: [Pulse]) {
+fn hold(edit waiting: Heap<Pulse>, pulses: [Pulse], since: Horizon) {
   proved require is_heap(waiting.items(), (a, b) => a < b)
   claim is_heap(waiting.items(), (a, b) => a < b)
-  claim is_permutation(waiting.items(), (old waiting).items() + pulses)
+  claim is_permutation(waiting.items(), (old waiting).items() + pulses_since(since, pulses))
 
   for at, pulse in pulses {
-    invariant is_permutation(waiting.items(), (old waiting).items() + pulses[..at])
+    invariant is_permutation(
+      waiting.items(),
+      (old waiting).items() + pulses_since(since, pulses[..at]),
+    )
 
-    waiting.push(pulse, (a, b) => a < b)
+    if since <= pulse.time { waiting.push(pulse, (a, b) => a < b) }
   }
 }
 

@@ -6,7 +6,7 @@ fn Merger.send(
   progress: Progress,
 ) -> List<(Time, Sensor)> {
   pulses = times.map(time => Pulse { time, sensor, id: 0 })
-  @add(Batch { sensor, pulses, progress })
+  _ = @add(Batch { sensor, pulses, progress })
   @release(@horizon).map(pulse => (pulse.time, pulse.sensor))
 }
 
@@ -57,24 +57,34 @@ test "pulses wait again for a stream that has rejoined" {
   expect merger.send(0, [45, 50], :reached(90)) == [(40, 1), (45, 0)]
 }
 
-test "a returning batch can't go behind its promise, or what was released" {
+test "a returning batch can't go behind its promise" {
   var merger = Merger(2, allows_rejoin: true)
   _ = merger.send(1, [], :reached(20))
   for _ in 0..2 { _ = merger.send(1, [], :silent) }
   _ = merger.send(0, [], :reached(40))
   expect merger.send(1, [19], each(:reached(60), :silent)) fails :went_backward
   expect merger.send(1, [], :reached(19)) fails :went_backward
-  expect merger.send(1, [50, 39], each(:reached(60), :silent)) fails :too_late
-  expect merger.send(1, [], :reached(each(20, 39))) fails :too_late
   expect merger.streams[1] == :silent
+}
+
+test "a stream that returns behind what was released starts from there" {
+  var merger = Merger(2, allows_rejoin: true)
+  _ = merger.send(1, [], :silent)
+  _ = merger.send(0, [], :reached(40))
+  expect merger.send(1, [50, 39], :reached(each(20, 39))).is_empty()
+  expect merger.streams[1] == :reached(40)
+
+  expect merger.send(1, [19], :reached(60)) fails :went_backward
+  expect merger.send(0, [], :silent).is_empty()
+  expect merger.send(1, [40, 39], each(:reached(60), :silent)) == [(40, 1), (50, 1)]
 }
 
 test "a stream has one sighting, however often it rejoins" {
   var merger = Merger(2, allows_rejoin: true)
   _ = merger.send(0, [], each(:reached(0), :silent))
   for time in 1..100 {
-    merger.add(Batch { sensor: 1, pulses: [], progress: :silent })
-    merger.add(Batch { sensor: 1, pulses: [], progress: :reached(time) })
+    _ = merger.add(Batch { sensor: 1, pulses: [], progress: :silent })
+    _ = merger.add(Batch { sensor: 1, pulses: [], progress: :reached(time) })
     expect merger.sightings.heap.unordered().count(sighting => sighting.sensor == 1) == 1
   }
 }

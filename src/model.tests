@@ -56,18 +56,37 @@ pub fn kept_pulses(batches: [List<Pulse>], hold_ns: Int) -> List<Pulse> {
   kept
 }
 
-// How far each active stream has come.
-pub fn first_streams(clocks: [Calibration]) -> Map<Int, Int> {
-  Map.of_pairs(List.filled_by(clocks.size, sensor => (sensor, 0)))
+// What the replacement knows of the streams, partway through a run.
+pub data Streams {
+  window: Int,
+  clocks: List<Calibration>,
+  active: Map<Int, Int>,  // how far each active stream counts as having come
+  kept: List<Pulse> = [],
+  last_closed_end: Int = -1,
 }
 
-pub fn move_stream(edit active: Map<Int, Int>, clock: Calibration, batch: RawBatch) {
+pub fn Streams.new(window: Int, clocks: [Calibration]) -> Streams {
+  active = Map.of_pairs(List.filled_by(clocks.size, sensor => (sensor, 0)))
+  Streams { window, clocks, active }
+}
+
+pub fn Streams.accept(edit self, batch: RawBatch) {
+  clock = @clocks[batch.sensor]
+  pulses = batch.pulses.map(pulse => corrected(clock, batch.sensor, pulse))
+  @kept.append(pulses.filter(pulse => pulse.time > @last_closed_end))
   if batch.reached is some(ticks) {
-    active[batch.sensor] = corrected(clock, batch.sensor, RawPulse { ticks, id: 0 }).time
+    time = corrected(clock, batch.sensor, RawPulse { ticks, id: 0 }).time
+    @active[batch.sensor] = if time <= @last_closed_end { @last_closed_end + 1 } else { time }
   } else {
-    active.retain((other, _) => other != batch.sensor)
+    @active.retain((other, _) => other != batch.sensor)
+  }
+
+  for end in @kept.map(pulse => pulse.time + @window) {
+    if end > @last_closed_end and @have_passed(end) { @last_closed_end = end }
   }
 }
+
+fn Streams.have_passed(self, time: Int) -> Bool { @active.all((_, reached) => time < reached) }
 
 // An event comes out once its pulses are in, and every active stream is more than a window past its
 // end.
@@ -77,19 +96,17 @@ pub fn waits(
   clocks: [Calibration],
   batches: [RawBatch],
 ) -> List<Wait> {
-  var active = first_streams(clocks), received = Set<(Int, Int)>(), found = List<Wait>()
+  var streams = Streams(window, clocks), found = List<Wait>()
   for batch in batches {
-    move_stream(edit active, clocks[batch.sensor], batch)
-    for pulse in batch.pulses { received.add((batch.sensor, pulse.id)) }
-
+    streams.accept(batch)
     while all_events.get(found.size) is some(event)
-        and event.pulses.all(pulse => received.has((pulse.sensor, pulse.id)))
-        and active.all((_, time) => event.span.end + window < time) {
+        and streams.have_passed(event.span.end + window)
+        and event.pulses.all(pulse => streams.kept.has(pulse)) {
       found.push(:for_batch(batch.sensor, batch.arrival - event.span.end))
     }
   }
 
-  if active.map((sensor, time) => (time, sensor)).min() is some((_, sensor)) {
+  if streams.active.map((sensor, time) => (time, sensor)).min() is some((_, sensor)) {
     found.grow_to(all_events.size, :until_end(sensor))
   }
 

@@ -42,13 +42,15 @@ pub fn replay_trial(
 ) -> (Tally, Trial) {
   require trigger.detector == source.detector
 
-  // This means that the rules in guarantees.stet hold of the accepted pulses' events.
+  // This means that the rules in guarantees.stet hold of the kept pulses' events.
   claim if succeeds {
     any finished: Builder {
       finished.is_finished()
         and finished.trigger() == trigger
+        and finished.allows_rejoin() == allows_rejoin
         and are_pulses_of(finished.received, accepted())
         and finished.emitted() == result.1.new_events
+        and finished.dropped_pulses == result.1.new_dropped
     }
   }
 

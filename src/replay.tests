@@ -68,36 +68,28 @@ fn Case.replay(self) -> (Tally, Trial) {
 }
 
 // This compares ticks, as README.md does, where the code compares corrected times.
-fn Case.model_refusal(
-  self,
-  batch: RawBatch,
-  accepted: [RawBatch],
-  closed_ends: Set<Int>,
-) -> BadBatch? {
+fn Case.model_refusal(self, batch: RawBatch, accepted: [RawBatch]) -> BadBatch? {
   clock = @clocks[batch.sensor]
   var readings = batch.pulses.map(pulse => pulse.ticks)
   if batch.reached is some(ticks) { readings.push(ticks) }
   if readings.any(ticks => ticks < clock.zero) { return :before_the_run }
 
   previous = try accepted.last_where(other => other.sensor == batch.sensor)
-  is_return = previous.reached is none
-  if is_return and not @allows_rejoin { return :already_silent }
+  if previous.reached is none and not @allows_rejoin { return :already_silent }
 
   promises = accepted.filter(other => other.sensor == batch.sensor).filter_map(own => own.reached)
   if promises.last() is some(promised) and readings.any(ticks => ticks < promised) {
     return :went_backward
   }
 
-  times = readings.map(ticks => model.corrected(clock, 0, RawPulse { ticks, id: 0 }).time)
-  if is_return and closed_ends.any(end => times.any(time => time <= end)) { return :too_late }
   none
 }
 
 fn Case.model_replay(self) -> (Tally, Trial) {
   var accepted = List<RawBatch>(), refused = List<RefusedBatch>()
-  var active = model.first_streams(@clocks), ends = List<Int>(), closed_ends = Set<Int>()
+  var streams = model.Streams(@trigger.window_ns, @clocks)
   for at, batch in @batches {
-    if @model_refusal(batch, accepted, closed_ends) is some(reason) {
+    if @model_refusal(batch, accepted) is some(reason) {
       refused.push(RefusedBatch {
         line_number: first_batch_line + at,
         sensor: batch.sensor,
@@ -105,13 +97,7 @@ fn Case.model_replay(self) -> (Tally, Trial) {
       })
     } else {
       accepted.push(batch)
-      clock = @clocks[batch.sensor]
-      model.move_stream(edit active, clock, batch)
-      for pulse in batch.pulses {
-        ends.push(model.corrected(clock, batch.sensor, pulse).time + @trigger.window_ns)
-      }
-
-      closed_ends.extend(ends.filter(end => active.all((_, time) => end < time)))
+      streams.accept(batch)
     }
   }
 
@@ -120,17 +106,18 @@ fn Case.model_replay(self) -> (Tally, Trial) {
   )
   seen = corrected.flat_map(pulses => pulses)
   kept = model.kept_pulses(corrected, @hold_ns)
-  new_events = model.events(@trigger, seen)
+  new_events = model.events(@trigger, streams.kept)
   trial = Trial {
     new_events,
     waits: model.waits(new_events, @trigger.window_ns, @clocks, accepted),
+    new_dropped: seen.size - streams.kept.size,
     old_events: model.events(@trigger, kept),
     old_dropped: seen.size - kept.size,
   }
 
   var silent_sensors = Set<Sensor>()
   for sensor in 0..4 {
-    if not active.has(sensor) { silent_sensors.add(sensor) }
+    if not streams.active.has(sensor) { silent_sensors.add(sensor) }
   }
 
   (Tally { pulses: seen.size, batches: accepted.size, silent_sensors, refused }, trial)
@@ -155,14 +142,15 @@ test "the drawn recordings have every kind of refusal and wait" {
   expect reasons.size == 3 and waits.size == 4
 }
 
-test "with rejoining, the drawn recordings have every reason but `already silent`" {
-  var rng = random.new(1), reasons = Set<BadBatch>()
+test "with rejoining, the drawn recordings have late pulses, and every reason but `already silent`" {
+  var rng = random.new(1), reasons = Set<BadBatch>(), dropped = 0
   for _ in 0..30 {
-    (tally, _) = random_case(edit rng, allows_rejoin: true).replay()
+    (tally, trial) = random_case(edit rng, allows_rejoin: true).replay()
+    dropped += trial.new_dropped
     reasons.extend(tally.refused.map(refused => refused.reason))
   }
 
-  expect reasons == Set.of([BadBatch.before_the_run, :went_backward, :too_late])
+  expect reasons == Set.of([BadBatch.before_the_run, :went_backward]) and dropped > 0
 }
 
 test "allowing sensors to rejoin changes nothing if none tries" (seed: u64) {

@@ -43,9 +43,10 @@ pub fn describe_trial(trial: Trial, detector: Detector, lists_events: Bool) -> T
   totals = Verdict.all.map(
     verdict => "{findings.count(finding => finding.verdict == verdict)} {verdict.name}"
   )
+  new_dropped = if trial.new_dropped > 0 { ", {dropped(trial.new_dropped)}" } else { "" }
   var lines: List<Text> = [
-    "  replacement: {count(trial.new_events.size, "event")}",
-    "  old module:  {count(trial.old_events.size, "event")}, {count(trial.old_dropped, "late pulse")} dropped",
+    "  replacement: {count(trial.new_events.size, "event")}{new_dropped}",
+    "  old module:  {count(trial.old_events.size, "event")}, {dropped(trial.old_dropped)}",
     "  {totals.join(", ")}",
   ]
   for finding in findings {
@@ -92,6 +93,8 @@ fn pulse_name(pulse: Pulse, event: Span, detector: Detector) -> Text {
 }
 
 fn span_name(span: Span) -> Text { "{span.start.with_commas()} to {span.end.with_commas()} ns" }
+
+fn dropped(pulses: Size) -> Text { "{count(pulses, "late pulse")} dropped" }
 
 fn count(number: Int, noun: Str) -> Text { number.with_noun(noun, "{noun}s") }
 

@@ -13,6 +13,7 @@ test "each kind of difference is listed, and events that are the same are only c
   outcome = Trial {
     new_events: [p[0..1], p[1..2], p[2..5], p[6..8]].map(event_of),
     waits: List.filled(4, Wait.until_end(0)),
+    new_dropped: 0,
     old_events: [p[0..1], p[2..3], p[4..5], p[5..7], p[8..10]].map(event_of),
     old_dropped: 3,
   }
@@ -39,7 +40,7 @@ test "events are listed last, each with its wait and its pulses" {
   p = List.filled_by(4, id => Pulse { time: 1500 * id, sensor: id, id })
   new_events = [p[0..2], p[2..3], p[3..4]].map(event_of)
   waits: List<Wait> = [:for_batch(5, 8600), :for_batch(0, -2010), :until_end(11)]
-  outcome = Trial { new_events, waits, old_events: new_events[..2], old_dropped: 1 }
+  outcome = Trial { new_events, waits, new_dropped: 0, old_events: new_events[..2], old_dropped: 1 }
   expect describe_trial(outcome, Detector { width: 2, levels: 3 }, lists_events: true) == """
       replacement: 3 events
       old module:  2 events, 1 late pulse dropped
@@ -53,6 +54,14 @@ test "events are listed last, each with its wait and its pulses" {
       event: 4,500 to 4,510 ns, 1 pulse, waited until the end for 3:2
         1:0+0
     """
+}
+
+test "the replacement's dropped pulses are only mentioned if there are any" {
+  (new_dropped, ending) =
+    each((0, ""), (1, ", 1 late pulse dropped"), (1000, ", 1,000 late pulses dropped"))
+  outcome = Trial { new_events: [], waits: [], new_dropped, old_events: [], old_dropped: 2 }
+  text = describe_trial(outcome, Detector { width: 2, levels: 3 }, lists_events: false)
+  expect text.lines()[0] == "  replacement: 0 events{ending}"
 }
 
 fn model_span(span: Span) -> Text { "{span.start.with_commas()} to {span.end.with_commas()} ns" }
@@ -82,7 +91,7 @@ test "every difference is listed in full, and the totals count them" (seed: u64)
 
   [same, lost, split, changed, extra] = counts
   waits = new_events.map(_ => Wait.until_end(0))
-  outcome = Trial { new_events, waits, old_events, old_dropped: 0 }
+  outcome = Trial { new_events, waits, new_dropped: 0, old_events, old_dropped: 0 }
   text = describe_trial(outcome, Detector { width: 2, levels: 3 }, lists_events: false)
   expect text.lines()[2..].join("\n")
     == "  {same} same, {lost} lost, {split} split, {changed} changed, {extra} extra{listing}"

@@ -22,6 +22,10 @@ pub spec fn pulses_during(span: Span, pulses: [Pulse]) -> [Pulse] {
   pulses.filter(pulse => span.start <= pulse.time <= span.end)
 }
 
+pub spec fn pulses_since(time: Int, pulses: [Pulse]) -> [Pulse] {
+  pulses.filter(pulse => time <= pulse.time)
+}
+
 // Finds the pulses in this span by binary search.
 pub fn Span.select(self, pulses: [Pulse]) -> [Pulse] {
   proved require is_in_time_order(pulses)

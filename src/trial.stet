@@ -20,8 +20,11 @@ pub fn run_trial(run: Run, trigger: Trigger, hold_ns: Time, sizes: BatchSizes, r
     finished.is_finished()
       and finished.trigger() == trigger
       and are_pulses_of(finished.received, delivered())
+      and finished.kept == finished.received
       and finished.emitted() == result.new_events
   }
+
+  claim result.new_dropped == 0
 
   // The delivery is of this run, in batches of these sizes, and it's read to its end.
   claim before Delivery.new(sent, sent_sizes, _) { sent == run and sent_sizes == sizes }

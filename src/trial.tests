@@ -82,6 +82,7 @@ pub fn model_trial(
   Trial {
     new_events,
     waits: model.waits(new_events, trigger.window_ns, run.clocks(), sent),
+    new_dropped: 0,
     old_events: model.events(trigger, kept),
     old_dropped: seen.size - kept.size,
   }

@@ -3,7 +3,7 @@ part of builder
 
 pub proof fn passed_events_are_out(run: Builder, later: [Pulse], whole: Builder, event: Event) {
   require whole.is_finished(), whole.trigger() == run.trigger(), whole.emitted().has(event)
-  require is_permutation(whole.received, run.received + later)
+  require is_permutation(whole.kept, run.kept + later)
   require every pulse in later { not run.active_streams_have_passed(pulse.time) }
   require run.active_streams_have_passed(event.span.end + run.trigger().window_ns)
   claim run.emitted().has(event)
@@ -38,10 +38,10 @@ proof fn merging_loses_no_pulse(
   held: [Pulse],
   moved: [Pulse],
   left: [Pulse],
-  received: [Pulse],
+  kept: [Pulse],
 ) {
-  require is_permutation(merged + held, received), is_permutation(moved + left, held)
-  claim is_permutation(merged + moved + left, received)
+  require is_permutation(merged + held, kept), is_permutation(moved + left, held)
+  claim is_permutation(merged + moved + left, kept)
 }
 
 proof fn nothing_is_held_at_the_end(merging: Merger, grouping: Grouper) {
