@@ -726,3 +726,70 @@ test "streams that return behind the last closed window are level, just after it
 
     """
 }
+
+test "a pulse or REACHED more than a second after its batch's arrival is refused" {
+  text = """
+    detector 1 3
+    clock 0:0 0 0
+    clock 0:1 0 0
+    clock 0:2 0 0
+    batch 1000 0:0 4000000000
+    batch 1000 0:1 40 40000041
+    batch 6000 0:2 200 102
+    batch 7000 0:0 200 100
+    batch 7999 0:1 40000320 101
+    batch 8000 0:1 40000320 101
+    end
+    """
+  expect replay_text(text, "--events") == 0
+  expect Stdout.out == """
+    Replayed 3 pulses in 3 batches on 3 sensors.
+    Silent sensors: none
+    Refused batches: 3
+      line 5: 0:0 in the future
+      line 6: 0:1 in the future
+      line 9: 0:1 in the future
+
+    Recorded batches
+      replacement: 1 event
+      old module:  1 event, 0 late pulses dropped
+      1 same, 0 lost, 0 split, 0 changed, 0 extra
+      event: 2,500 to 2,800 ns, 3 pulses, waited 5,200 ns for 0:1
+        0:0+0 0:1+25 0:2+50
+
+    """
+}
+
+test "a pulse far in the future keeps no sensor out" {
+  text = """
+    detector 1 3
+    clock 0:0 0 0
+    clock 0:1 0 0
+    clock 0:2 0 0
+    batch 1000 0:0 40 4000000000
+    batch 2000 0:0 silent
+    batch 2000 0:1 silent
+    batch 2000 0:2 silent
+    batch 2400 0:0 90
+    batch 2400 0:1 90
+    batch 6000 0:2 200 102
+    batch 7000 0:0 200 100
+    batch 7000 0:1 200 101
+    end
+    """
+  expect replay_text(text, "--rejoin --events") == 0
+  expect Stdout.out == """
+    Replayed 3 pulses in 8 batches on 3 sensors.
+    Silent sensors: none
+    Refused batches: 1
+      line 5: 0:0 in the future
+
+    Recorded batches
+      replacement: 1 event
+      old module:  1 event, 0 late pulses dropped
+      1 same, 0 lost, 0 split, 0 changed, 0 extra
+      event: 2,500 to 2,800 ns, 3 pulses, waited 4,200 ns for 0:1
+        0:0+0 0:1+25 0:2+50
+
+    """
+}

@@ -24,6 +24,14 @@ code=0
 grep -q run.txt err
 cmp run.txt earlier.txt
 
+# One REACHED of 100 s costs its own batch, and none of that sensor's later ones.
+"$PROGRAM" --batch 4 --duration 1s --silent-sensors 0 --save run.txt > out
+awk '$1 == "clock" { zero[$2] = $3 } NR == 1000 { $4 = sprintf("%.0f", zero[$3] + 4e9) } 1' \
+  run.txt > ahead.txt
+"$PROGRAM" --replay ahead.txt > out
+grep -q '^Refused batches: 1$' out
+grep -q '^  line 1000: .* in the future$' out
+
 # One batch may hold a whole run's pulses, latest first.
 {
   printf 'detector 1 1\nclock 0:0 0 0\nbatch 0 0:0 0 '
