@@ -80,6 +80,17 @@ pub fn Bench.send(edit self, batch: RawBatch) {
     OldBuilder.add.calls.map(call => (call.args.sensor, call.args.pulses)) == with_pulses([batch])
   }
 
+  // Only a stream's promise and a pulse's window can shut later pulses out, and no batch puts
+  // either more than a second after its arrival.
+  spec latest = batch.arrival + 1_000_000_000
+  claim every sensor, time in @new_builder.promised() {
+    time <= latest or (old self).new_builder.promised().get(sensor) == time
+  }
+
+  claim every pulse in @new_builder.kept {
+    pulse.time <= latest or (old self).new_builder.kept.has(pulse)
+  }
+
   // The events that come out now waited for this batch.
   claim every at, event in @new_events {
     if at < (old @waits).size {

@@ -18,6 +18,12 @@ type Case {
   allows_rejoin: Bool,
 }
 
+// Now and then, a reading is about a second ahead, or anything up to weeks.
+fn random_leap(edit rng: Rng) -> Int {
+  if not rng.chance(0.02) { return 0 }
+  if rng.chance(0.5) { 40_000_000 } else { rng.below(1 << rng.between(20, 47)) }
+}
+
 // Time moves on, but any reading may be a little behind or well ahead, so many batches are bad.
 fn random_case(edit rng: Rng, allows_rejoin: Bool = false) -> Case {
   clocks = List.filled_by(4, _ => Calibration {
@@ -33,11 +39,16 @@ fn random_case(edit rng: Rng, allows_rejoin: Bool = false) -> Case {
     sensor = rng.below(4)
     ticks = clocks[sensor].zero + now
     pulses = List.filled_by(rng.below(3), at => RawPulse {
-      ticks: ticks + rng.between(-4, 8),
+      ticks: ticks + rng.between(-4, 8) + random_leap(edit rng),
       id: next_id + at,
     })
 
-    reached = if rng.chance(silence_chance) { none } else { ticks + rng.between(-4, 4) }
+    reached = if rng.chance(silence_chance) {
+      none
+    } else {
+      ticks + rng.between(-4, 4) + random_leap(edit rng)
+    }
+
     next_id += pulses.size
     batches.push(RawBatch { arrival: 25 * max(now + lag_ticks, 0), sensor, pulses, reached })
   }
@@ -176,4 +187,23 @@ test "no sensor is refused or kept silent for what the others have sent" (seed: 
     expect refused.map(batch => batch.reason) == alone.refused.map(batch => batch.reason)
     expect together.silent_sensors.has(sensor) == alone.silent_sensors.has(sensor)
   }
+}
+
+test "whatever they sent before, all the sensors are heard again just over a second later" (
+  seed: u64,
+) {
+  var rng = random.new(seed), case = random_case(edit rng, allows_rejoin: true)
+  (earlier_tally, earlier_trial) = case.replay()
+
+  // The extra 2 ms cover a window, and the clocks' drift.
+  arrival = (case.batches.last()?.arrival else 0) + 1_002_000_000
+  for sensor in 0..4 {
+    ticks = case.clocks[sensor].zero + arrival / 25
+    pulses: List<RawPulse> = [RawPulse { ticks, id: 0 }]
+    case.batches.push(RawBatch { arrival, sensor, pulses, reached: ticks })
+  }
+
+  (tally, trial) = case.replay()
+  expect tally.pulses == earlier_tally.pulses + 4 and tally.silent_sensors.is_empty()
+  expect trial.new_dropped == earlier_trial.new_dropped
 }
