@@ -22,6 +22,7 @@ None.
 13. No batch is refused for what other sensors have sent.
 14. The old module gets every accepted pulse, and the replacement either keeps it or counts it as
     dropped. Without `--rejoin`, the replacement drops none.
+15. No reading that's more than a second after its batch's arrival reaches either builder.
 
 ## Other rules
 - A stream is active until its hub reports it silent, or the run ends. There's no timeout, so one

@@ -86,13 +86,20 @@ missing. But a bad batch is only listed, with the first of these reasons that fi
 goes on without it:
 
 1. `before the run`: a pulse or REACHED is below ZERO.
-2. `already silent`, unless `--rejoin` is given.
-3. `went backward`: a pulse or REACHED is below the last accepted REACHED that its stream gave as a
+2. `in the future`: a pulse or REACHED, in corrected time, is more than 1,000,000,000 ns after the
+   batch's arrival.
+3. `already silent`, unless `--rejoin` is given.
+4. `went backward`: a pulse or REACHED is below the last accepted REACHED that its stream gave as a
    number.
 
-There are two limits. Equal readings that are accepted are separate pulses, so a pulse that a hub
-sends again is kept twice unless its stream has passed it. And a clock that has wrapped is
-`before the run`.
+There are three limits:
+
+- Equal readings that are accepted are separate pulses, so a pulse that a hub sends again is kept
+  twice unless its stream has passed it.
+- A clock that has wrapped is `before the run`.
+- A wrong reading up to a second ahead is believed. Until the run catches up with it, such a REACHED
+  makes its sensor's good batches go backward. Such a pulse, if its window closes while every sensor
+  is silent, makes all the returning pulses late.
 
 The full-size second above makes a recording of 305 MB, which replays as fast as it simulates. The
 file is read a line at a time, so a replay holds only its report and the pulses that are waiting.
@@ -160,8 +167,9 @@ drops none.
 - A refused batch changes nothing for either builder, so a silent sensor stays silent.
 - A batch is refused exactly when one of these holds, and for the first that does:
   1. `before the run`: its clock correction fails.
-  2. `already silent`: its sensor is silent, without `--rejoin`.
-  3. `went backward`: it goes back before the last time that its stream really gave.
+  2. `in the future`: a corrected time is more than a second after its arrival.
+  3. `already silent`: its sensor is silent, without `--rejoin`.
+  4. `went backward`: it goes back before the last time that its stream really gave.
 - The replacement also refuses a batch from an unknown sensor, or with another sensor's pulse.
 
 **Trials and replays** (src/trial.stet, src/replay.stet, src/bench.stet, src/legacy.stet):

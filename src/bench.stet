@@ -4,8 +4,12 @@ import ./coincidence { Trigger }
 import ./detector { Sensor }
 import ./grouper { Event }
 import ./legacy { OldBuilder, correct_batch }
+import ./merger { Batch }
 import ./readout { Calibration, RawBatch, RawPulse }
 import ./timeline { Pulse, Time }
+
+// A reading is believed up to this long after its batch's arrival.
+const max_lead_ns = 1_000_000_000
 
 // What brought one of the replacement's events out.
 pub type Wait =
@@ -23,6 +27,7 @@ pub data Trial {
 // Why a hub's batch is refused. The first that fits is given.
 pub table BadBatch | description: Str {
   before_the_run   | "before the run"
+  in_the_future    | "in the future"
   already_silent   | "already silent"
   went_backward    | "went backward"
 }
@@ -62,15 +67,28 @@ pub fn Bench.new(
   Bench { clocks, new_builder: Builder(trigger, allows_rejoin), old_builder }
 }
 
+fn is_in_the_future(batch: Batch, arrival: Time) -> Bool {
+  latest = arrival + max_lead_ns
+  batch.pulses.any(pulse => pulse.time > latest)
+    or (batch.progress is :reached(time) and time > latest)
+}
+
 // The batch has to be from one of the detector's sensors. Fails with a BadBatch if it's refused.
 pub fn Bench.send(edit self, batch: RawBatch) {
   claim if fails { identical(self, old self) and OldBuilder.add never called }
   claim (fails BadBatch.before_the_run) == (correct_batch failed _)
+
+  spec latest = batch.arrival + 1_000_000_000
   claim every correct_batch returned timed {
     earlier = (old self).new_builder
     was_silent = earlier.streams().get(batch.sensor) is some(:silent)
-    succeeds == earlier.accepts(timed)
-      and (fails BadBatch.already_silent) == (was_silent and not earlier.allows_rejoin())
+    is_believed = (if timed.progress is :reached(time) { time <= latest })
+      and every pulse in timed.pulses { pulse.time <= latest }
+
+    succeeds == (is_believed and earlier.accepts(timed))
+      and (fails BadBatch.in_the_future) == not is_believed
+      and (fails BadBatch.already_silent)
+        == (is_believed and was_silent and not earlier.allows_rejoin())
   }
 
   claim @clocks == old @clocks and @new_builder.trigger() == (old self).new_builder.trigger()
@@ -82,7 +100,6 @@ pub fn Bench.send(edit self, batch: RawBatch) {
 
   // Only a stream's promise and a pulse's window can shut later pulses out, and no batch puts
   // either more than a second after its arrival.
-  spec latest = batch.arrival + 1_000_000_000
   claim every sensor, time in @new_builder.promised() {
     time <= latest or (old self).new_builder.promised().get(sensor) == time
   }
@@ -104,6 +121,7 @@ pub fn Bench.send(edit self, batch: RawBatch) {
 
   // The old module can't take a pulse back, so it only gets what the replacement has accepted.
   corrected = correct_batch(@clocks[batch.sensor], batch) catch _ { fail BadBatch.before_the_run }
+  if is_in_the_future(corrected, batch.arrival) { fail BadBatch.in_the_future }
   events = @new_builder.add(corrected) catch refusal {
     match refusal {
       :already_silent => fail BadBatch.already_silent

@@ -24,18 +24,33 @@ test "a bad batch gets the first reason that fits" {
   expect builders.send(batch_of(0, none, [130, 119])) fails :went_backward
   expect builders.send(batch_of(0, 99)) fails :before_the_run
   expect builders.send(batch_of(0, 119, [130, 99])) fails :before_the_run
+  expect builders.send(batch_of(0, 119, [1 << 47])) fails :in_the_future
+  expect builders.send(batch_of(0, 1 << 47, [99])) fails :before_the_run
 
   builders.send(batch_of(0, none, [120]))
   expect builders.send(batch_of(0, none)) fails :already_silent
   expect builders.send(batch_of(0, 119)) fails :already_silent
+  expect builders.send(batch_of(0, 1 << 47)) fails :in_the_future
   expect builders.send(batch_of(0, 99)) fails :before_the_run
+}
+
+test "a reading may be exactly a second after its batch's arrival" {
+  var builders = three_sensors()
+  batch = each(batch_of(0, 40_000_106), batch_of(0, 100, [40_000_106]))
+  expect builders.send(RawBatch { ..batch, arrival: 149 }) fails :in_the_future
+  builders.send(RawBatch { ..batch, arrival: 150 })
 }
 
 test "a refused batch's good pulse is in no event, and makes no other pulse late" {
   var builders = three_sensors()
   builders.send(batch_of(0, 120))
   builders.send(batch_of(1, none))
-  bad = each(batch_of(0, 119, [9000]), batch_of(1, 120, [9000]), batch_of(2, none, [9000, 99]))
+  bad = each(
+    batch_of(0, 119, [9000]),
+    batch_of(1, 120, [9000]),
+    batch_of(2, none, [9000, 99]),
+    batch_of(2, 1 << 47, [9000]),
+  )
   expect builders.send(bad) fails _
 
   builders.send(batch_of(2, 120, [104]))

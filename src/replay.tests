@@ -78,12 +78,15 @@ fn Case.replay(self) -> (Tally, Trial) {
   replay_trial(Recording.open("run.txt"), @trigger, @hold_ns, @allows_rejoin)
 }
 
-// This compares ticks, as README.md does, where the code compares corrected times.
+// This compares ticks wherever README.md does, though the code only compares corrected times.
 fn Case.model_refusal(self, batch: RawBatch, accepted: [RawBatch]) -> BadBatch? {
   clock = @clocks[batch.sensor]
   var readings = batch.pulses.map(pulse => pulse.ticks)
   if batch.reached is some(ticks) { readings.push(ticks) }
   if readings.any(ticks => ticks < clock.zero) { return :before_the_run }
+
+  times = readings.map(ticks => model.corrected(clock, 0, RawPulse { ticks, id: 0 }).time)
+  if times.any(time => time - batch.arrival > 1_000_000_000) { return :in_the_future }
 
   previous = try accepted.last_where(other => other.sensor == batch.sensor)
   if previous.reached is none and not @allows_rejoin { return :already_silent }
@@ -150,7 +153,7 @@ test "the drawn recordings have every kind of refusal and wait" {
     }
   }
 
-  expect reasons.size == 3 and waits.size == 4
+  expect reasons.size == 4 and waits.size == 4
 }
 
 test "with rejoining, the drawn recordings have late pulses, and every reason but `already silent`" {
@@ -161,7 +164,8 @@ test "with rejoining, the drawn recordings have late pulses, and every reason bu
     reasons.extend(tally.refused.map(refused => refused.reason))
   }
 
-  expect reasons == Set.of([BadBatch.before_the_run, :went_backward]) and dropped > 0
+  expect reasons == Set.of([BadBatch.before_the_run, :in_the_future, :went_backward])
+    and dropped > 0
 }
 
 test "allowing sensors to rejoin changes nothing if none tries" (seed: u64) {
