@@ -793,3 +793,71 @@ test "a pulse far in the future keeps no sensor out" {
 
     """
 }
+
+test "a report of silence counts even if its batch repeats a pulse" {
+  text = """
+    detector 1 4
+    clock 0:0 0 0
+    clock 0:1 0 0
+    clock 0:2 0 0
+    clock 0:3 0 0
+    batch 1000 0:3 20 4
+    batch 6000 0:0 200 100
+    batch 6000 0:1 200 101
+    batch 6000 0:2 200 102
+    batch 9000 0:3 silent 4 103
+    end
+    """
+  expect replay_text(text, "--events") == 0
+  expect Stdout.out == """
+    Replayed 4 pulses in 4 batches on 4 sensors.
+    Silent sensors: 0:3
+    Refused batches: 1
+      line 10: 0:3 went backward
+
+    Recorded batches
+      replacement: 1 event
+      old module:  1 event, 0 late pulses dropped
+      1 same, 0 lost, 0 split, 0 changed, 0 extra
+      event: 2,500 to 2,800 ns, 3 pulses, waited 6,200 ns for 0:3
+        0:0+0 0:1+25 0:2+50
+
+    """
+}
+
+test "a report of silence counts whatever the reason for refusing its batch" {
+  text = """
+    detector 1 5
+    clock 0:0 100 0
+    clock 0:1 100 0
+    clock 0:2 100 0
+    clock 0:3 100 0
+    clock 0:4 100 0
+    batch 1000 0:3 silent 4000000000 99
+    batch 2000 0:4 silent 4000000000
+    batch 3000 0:3 4000000000
+    batch 4000 0:4 300 203
+    batch 6000 0:0 300 200
+    batch 6000 0:1 300 201
+    batch 6000 0:2 300 202
+    end
+    """
+  expect replay_text(text, "--events") == 0
+  expect Stdout.out == """
+    Replayed 3 pulses in 3 batches on 5 sensors.
+    Silent sensors: 0:3 0:4
+    Refused batches: 4
+      line 7: 0:3 before the run
+      line 8: 0:4 in the future
+      line 9: 0:3 in the future
+      line 10: 0:4 already silent
+
+    Recorded batches
+      replacement: 1 event
+      old module:  1 event, 0 late pulses dropped
+      1 same, 0 lost, 0 split, 0 changed, 0 extra
+      event: 2,500 to 2,800 ns, 3 pulses, waited 3,200 ns for 0:2
+        0:0+0 0:1+25 0:2+50
+
+    """
+}
