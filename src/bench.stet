@@ -108,6 +108,9 @@ pub fn Bench.send(edit self, batch: RawBatch) {
     pulse.time <= latest or (old self).new_builder.kept.has(pulse)
   }
 
+  // A report of silence always counts, so no event waits for a sensor that's known to be dead.
+  claim if batch.reached is none { @new_builder.streams().get(batch.sensor) is some(:silent) }
+
   // The events that come out now waited for this batch.
   claim every at, event in @new_events {
     if at < (old @waits).size {

@@ -211,3 +211,24 @@ test "whatever they sent before, all the sensors are heard again just over a sec
   expect tally.pulses == earlier_tally.pulses + 4 and tally.silent_sensors.is_empty()
   expect trial.new_dropped == earlier_trial.new_dropped
 }
+
+test "no sensor holds up an event once its latest batch has said `silent`" (seed: u64) {
+  var rng = random.new(seed)
+  case = random_case(edit rng, allows_rejoin: each(false, true))
+  (tally, trial) = case.replay()
+  for sensor in 0..4 {
+    latest = case.batches.last_where(batch => batch.sensor == sensor) else continue
+    if latest.reached is none {
+      expect tally.silent_sensors.has(sensor) and not trial.waits.has(:until_end(sensor))
+    }
+  }
+
+  // No event would come out sooner if each report were sent again, with no pulses to spoil it.
+  var batches = List<RawBatch>()
+  for batch in case.batches {
+    batches.push(batch)
+    if batch.reached is none { batches.push(RawBatch { ..batch, pulses: [] }) }
+  }
+
+  expect Case { ..case, batches }.replay().1 == trial
+}
