@@ -9,11 +9,11 @@ None.
    never counts as several sensors.
 3. No flash is lost or cut: a window with enough neighbors is in one event, with all its pulses.
 4. A window closes only after every active stream has passed its end, and never opens again.
-5. A silent stream holds nothing up.
+5. No sensor holds up an event once its latest batch has said `silent`, even if that was refused.
 6. Changing the batch sizes, or the order in which streams arrive, never changes the replacement's
    events. In a replay, that holds for the pulses that it keeps, as does every rule above.
 7. A run's time follows its number of readings, and not how many pulses share a window.
-8. A refused batch changes nothing for either builder.
+8. A refused batch changes nothing for either builder, except that its report of silence counts.
 9. Replaying a saved trial with the same window, threshold and hold refuses nothing, and repeats its
    indented lines exactly, waits included.
 10. A save that fails leaves any earlier file intact.

@@ -92,11 +92,16 @@ goes on without it:
 4. `went backward`: a pulse or REACHED is below the last accepted REACHED that its stream gave as a
    number.
 
+A refused batch isn't counted in the report's first line, and neither builder gets its pulses. But if
+its REACHED is `silent`, its sensor is silent from then on, and the events that this brings out waited
+for that batch.
+
 There are three limits:
 
 - Equal readings that are accepted are separate pulses, so a pulse that a hub sends again is kept
   twice unless its stream has passed it.
-- A clock that has wrapped is `before the run`.
+- A clock that has wrapped is `before the run`. Its stream stays active, so it holds up later events
+  until it's reported silent.
 - A wrong reading up to a second ahead is believed. Until the run catches up with it, such a REACHED
   makes its sensor's good batches go backward. Such a pulse, if its window closes while every sensor
   is silent, makes all the returning pulses late.
@@ -164,7 +169,9 @@ drops none.
 
 **Refusals** (src/builder.stet, src/bench.stet):
 
-- A refused batch changes nothing for either builder, so a silent sensor stays silent.
+- After any batch that says `silent`, accepted or refused, the replacement has its sensor as silent.
+- Apart from that and the events that it brings out, a refused batch changes nothing for either
+  builder, so a silent sensor stays silent.
 - A batch is refused exactly when one of these holds, and for the first that does:
   1. `before the run`: its clock correction fails.
   2. `in the future`: a corrected time is more than a second after its arrival.

@@ -67,15 +67,18 @@ pub fn Bench.new(
   Bench { clocks, new_builder: Builder(trigger, allows_rejoin), old_builder }
 }
 
-fn is_in_the_future(batch: Batch, arrival: Time) -> Bool {
-  latest = arrival + max_lead_ns
-  batch.pulses.any(pulse => pulse.time > latest)
-    or (batch.progress is :reached(time) and time > latest)
-}
-
 // The batch has to be from one of the detector's sensors. Fails with a BadBatch if it's refused.
 pub fn Bench.send(edit self, batch: RawBatch) {
-  claim if fails { identical(self, old self) and OldBuilder.add never called }
+  // A refused batch changes nothing, unless it reports its sensor silent.
+  claim if fails and batch.reached is not none { identical(self, old self) }
+  claim if fails and batch.reached is none {
+    earlier = (old self).new_builder
+    @new_builder.streams() == earlier.streams().with_item_at(batch.sensor, :silent)
+      and @new_builder.promised() == earlier.promised()
+      and @new_builder.kept == earlier.kept
+  }
+
+  claim if fails { @accepted == old @accepted and OldBuilder.add never called }
   claim (fails BadBatch.before_the_run) == (correct_batch failed _)
 
   spec latest = batch.arrival + 1_000_000_000
@@ -123,18 +126,15 @@ pub fn Bench.send(edit self, batch: RawBatch) {
   }
 
   // The old module can't take a pulse back, so it only gets what the replacement has accepted.
-  corrected = correct_batch(@clocks[batch.sensor], batch) catch _ { fail BadBatch.before_the_run }
-  if is_in_the_future(corrected, batch.arrival) { fail BadBatch.in_the_future }
-  events = @new_builder.add(corrected) catch refusal {
-    match refusal {
-      :already_silent => fail BadBatch.already_silent
-      :went_backward => fail BadBatch.went_backward
-      :unknown_sensor | :wrong_sensor => panic("a raw batch is from one sensor, which has a clock")
+  events = correct_and_add(edit @new_builder, @clocks[batch.sensor], batch) catch reason {
+    if batch.reached is none {
+      collect(edit @new_events, edit @waits, @new_builder.silence(batch.sensor), batch)
     }
+
+    fail reason
   }
 
-  @waits.append(events.map(event => Wait.for_batch(batch.sensor, batch.arrival - event.span.end)))
-  @new_events.append(events)
+  collect(edit @new_events, edit @waits, events, batch)
   @accepted = proof_only(@accepted + [batch])
 
   // The old module has no use for heartbeats, or for reports of silence.
@@ -144,6 +144,37 @@ pub fn Bench.send(edit self, batch: RawBatch) {
   }
 
   @old_events.append(old_events)
+}
+
+fn correct_and_add(edit new_builder: Builder, clock: Calibration, batch: RawBatch) -> List<Event> {
+  corrected = correct_batch(clock, batch) catch _ { fail BadBatch.before_the_run }
+  if is_in_the_future(corrected, batch.arrival) { fail BadBatch.in_the_future }
+  new_builder.add(corrected) catch refusal {
+    match refusal {
+      :already_silent => fail BadBatch.already_silent
+      :went_backward => fail BadBatch.went_backward
+      :unknown_sensor | :wrong_sensor => panic("a raw batch is from one sensor, which has a clock")
+    }
+  }
+}
+
+fn is_in_the_future(batch: Batch, arrival: Time) -> Bool {
+  latest = arrival + max_lead_ns
+  batch.pulses.any(pulse => pulse.time > latest)
+    or (batch.progress is :reached(time) and time > latest)
+}
+
+// Adds the events that this batch brought out, and how long each waited for it.
+fn collect(
+  edit events: List<Event>,
+  edit waits: List<Wait>,
+  take brought_out: List<Event>,
+  batch: RawBatch,
+) {
+  waits.append(
+    brought_out.map(event => Wait.for_batch(batch.sensor, batch.arrival - event.span.end))
+  )
+  events.append(brought_out)
 }
 
 // Ends the run.

@@ -21,13 +21,18 @@ test "a bad batch gets the first reason that fits" {
   var builders = three_sensors()
   builders.send(batch_of(0, 120))
   expect builders.send(batch_of(0, 119)) fails :went_backward
-  expect builders.send(batch_of(0, none, [130, 119])) fails :went_backward
   expect builders.send(batch_of(0, 99)) fails :before_the_run
   expect builders.send(batch_of(0, 119, [130, 99])) fails :before_the_run
   expect builders.send(batch_of(0, 119, [1 << 47])) fails :in_the_future
   expect builders.send(batch_of(0, 1 << 47, [99])) fails :before_the_run
 
-  builders.send(batch_of(0, none, [120]))
+  // A report of silence counts whether or not its batch is refused.
+  if each(false, true) {
+    expect builders.send(batch_of(0, none, [130, 119])) fails :went_backward
+  } else {
+    builders.send(batch_of(0, none, [120]))
+  }
+
   expect builders.send(batch_of(0, none)) fails :already_silent
   expect builders.send(batch_of(0, 119)) fails :already_silent
   expect builders.send(batch_of(0, 1 << 47)) fails :in_the_future
@@ -48,7 +53,7 @@ test "a refused batch's good pulse is in no event, and makes no other pulse late
   bad = each(
     batch_of(0, 119, [9000]),
     batch_of(1, 120, [9000]),
-    batch_of(2, none, [9000, 99]),
+    batch_of(0, none, [9000, 99]),
     batch_of(2, 1 << 47, [9000]),
   )
   expect builders.send(bad) fails _

@@ -4,7 +4,7 @@ part proofs/builder
 import ./coincidence { Trigger }
 import ./detector { Sensor }
 import ./grouper { Event, Grouper, are_events_of }
-import ./merger { Batch, Horizon, Merger, Progress, end_of_time, is_sorted_between }
+import ./merger { Batch, Horizon, Merger, Progress, Refusal, end_of_time, is_sorted_between }
 import ./timeline { Pulse, Span, pulses_since }
 
 pub type Builder {
@@ -86,6 +86,9 @@ pub fn Builder.new(trigger: Trigger, allows_rejoin: Bool = false) -> Builder {
 // follow its stream's last one.
 pub fn Builder.add(edit self, batch: Batch) -> List<Event> {
   claim succeeds == (old self).accepts(batch)
+  claim (fails Refusal.already_silent)
+    == ((old self).streams().get(batch.sensor) is some(:silent) and not @allows_rejoin())
+
   claim if fails { identical(self, old self) }
   claim @trigger() == (old self).trigger() and @allows_rejoin() == (old self).allows_rejoin()
 
@@ -122,6 +125,25 @@ pub fn Builder.add(edit self, batch: Batch) -> List<Event> {
   prove is_permutation(@grouping.seen + @merging.held(), @kept)
   close_passed_windows(edit @merging, edit @grouping)
   prove is_permutation(@grouping.seen + @merging.held(), @kept)
+  @grouping.take_events(@merging.horizon)
+}
+
+// Stops waiting for this sensor, and returns the events that it alone held up.
+pub fn Builder.silence(edit self, sensor: Sensor) -> List<Event> {
+  claim @streams() == (old self).streams().with_item_at(sensor, :silent)
+  claim @trigger() == (old self).trigger() and @allows_rejoin() == (old self).allows_rejoin()
+  claim @received == old @received and @kept == old @kept and @promised() == (old self).promised()
+  claim @emitted() == (old self).emitted() + result
+
+  // No event comes out early, and no window opens again.
+  claim every event in result {
+    @active_streams_have_passed(event.span.end + @trigger().window_ns)
+  }
+
+  claim (old self).closed_until() <= @closed_until()
+
+  @merging.silence(sensor)
+  close_passed_windows(edit @merging, edit @grouping)
   @grouping.take_events(@merging.horizon)
 }
 

@@ -151,6 +151,14 @@ pub fn Merger.add(edit self, batch: Batch) -> Size {
   batch.pulses.count(pulse => pulse.time < @released_until)
 }
 
+pub fn Merger.silence(edit self, sensor: Sensor) {
+  require sensor < @streams.size
+  claim @streams == (old @streams).with_item_at(sensor, :silent) and @held() == (old self).held()
+
+  @streams[sensor] = :silent
+  @horizon = @sightings.slowest(@streams)
+}
+
 // Ends the run. Every stream falls silent, so all the pulses that are waiting can be released.
 pub fn Merger.finish(edit self) {
   claim @horizon == end_of_time

@@ -10,7 +10,7 @@ import ./timeline { Time }
 
 pub data RefusedBatch { line_number: Size, sensor: Sensor, reason: BadBatch }
 
-// What became of a recording's batches. All but `refused` cover only the accepted ones.
+// What became of a recording's batches. The two counts cover only the accepted ones.
 pub data Tally {
   pulses: Size = 0,
   batches: Size = 0,
@@ -88,6 +88,8 @@ pub fn replay_trial(
     invariant OldBuilder.add.calls.map(call => (call.args.sensor, call.args.pulses))
       == with_pulses(builders.accepted)
 
+    // A report of silence counts even if its batch is refused.
+    if batch.reached is none { tally.silent_sensors.add(batch.sensor) }
     builders.send(batch) catch reason {
       tally.refused.push(RefusedBatch { line_number, sensor: batch.sensor, reason })
       continue
@@ -95,11 +97,7 @@ pub fn replay_trial(
 
     tally.pulses += batch.pulses.size
     tally.batches += 1
-    if batch.reached is none {
-      tally.silent_sensors.add(batch.sensor)
-    } else {
-      tally.silent_sensors.swap_remove(batch.sensor)
-    }
+    if batch.reached is not none { tally.silent_sensors.swap_remove(batch.sensor) }
   }
 
   (tally, builders.finish())

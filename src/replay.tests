@@ -79,7 +79,7 @@ fn Case.replay(self) -> (Tally, Trial) {
 }
 
 // This compares ticks wherever README.md does, though the code only compares corrected times.
-fn Case.model_refusal(self, batch: RawBatch, accepted: [RawBatch]) -> BadBatch? {
+fn Case.model_refusal(self, batch: RawBatch, heard: [RawBatch]) -> BadBatch? {
   clock = @clocks[batch.sensor]
   var readings = batch.pulses.map(pulse => pulse.ticks)
   if batch.reached is some(ticks) { readings.push(ticks) }
@@ -88,10 +88,10 @@ fn Case.model_refusal(self, batch: RawBatch, accepted: [RawBatch]) -> BadBatch? 
   times = readings.map(ticks => model.corrected(clock, 0, RawPulse { ticks, id: 0 }).time)
   if times.any(time => time - batch.arrival > 1_000_000_000) { return :in_the_future }
 
-  previous = try accepted.last_where(other => other.sensor == batch.sensor)
+  previous = try heard.last_where(other => other.sensor == batch.sensor)
   if previous.reached is none and not @allows_rejoin { return :already_silent }
 
-  promises = accepted.filter(other => other.sensor == batch.sensor).filter_map(own => own.reached)
+  promises = heard.filter(other => other.sensor == batch.sensor).filter_map(own => own.reached)
   if promises.last() is some(promised) and readings.any(ticks => ticks < promised) {
     return :went_backward
   }
@@ -100,22 +100,26 @@ fn Case.model_refusal(self, batch: RawBatch, accepted: [RawBatch]) -> BadBatch? 
 }
 
 fn Case.model_replay(self) -> (Tally, Trial) {
-  var accepted = List<RawBatch>(), refused = List<RefusedBatch>()
-  var streams = model.Streams(@trigger.window_ns, @clocks)
+  // `heard` has the accepted batches, and the reports of silence from the refused ones.
+  var heard = List<RawBatch>(), refused = List<RefusedBatch>()
   for at, batch in @batches {
-    if @model_refusal(batch, accepted) is some(reason) {
+    if @model_refusal(batch, heard) is some(reason) {
       refused.push(RefusedBatch {
         line_number: first_batch_line + at,
         sensor: batch.sensor,
         reason,
       })
+
+      if batch.reached is none { heard.push(RawBatch { ..batch, pulses: [] }) }
     } else {
-      accepted.push(batch)
-      streams.accept(batch)
+      heard.push(batch)
     }
   }
 
-  corrected = accepted.map(
+  var streams = model.Streams(@trigger.window_ns, @clocks)
+  for batch in heard { streams.accept(batch) }
+
+  corrected = heard.map(
     batch => batch.pulses.map(pulse => model.corrected(@clocks[batch.sensor], batch.sensor, pulse))
   )
   seen = corrected.flat_map(pulses => pulses)
@@ -123,7 +127,7 @@ fn Case.model_replay(self) -> (Tally, Trial) {
   new_events = model.events(@trigger, streams.kept)
   trial = Trial {
     new_events,
-    waits: model.waits(new_events, @trigger.window_ns, @clocks, accepted),
+    waits: model.waits(new_events, @trigger.window_ns, @clocks, heard),
     new_dropped: seen.size - streams.kept.size,
     old_events: model.events(@trigger, kept),
     old_dropped: seen.size - kept.size,
@@ -134,10 +138,13 @@ fn Case.model_replay(self) -> (Tally, Trial) {
     if not streams.active.has(sensor) { silent_sensors.add(sensor) }
   }
 
-  (Tally { pulses: seen.size, batches: accepted.size, silent_sensors, refused }, trial)
+  (
+    Tally { pulses: seen.size, batches: @batches.size - refused.size, silent_sensors, refused },
+    trial,
+  )
 }
 
-test "a replay gives what the model does, which never shows a builder a bad batch" (seed: u64) {
+test "a replay gives what the model does, which gives no builder a bad batch's pulses" (seed: u64) {
   var rng = random.new(seed)
   case = random_case(edit rng, allows_rejoin: each(false, true))
   expect case.replay() == case.model_replay()
