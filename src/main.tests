@@ -861,3 +861,18 @@ test "a report of silence counts whatever the reason for refusing its batch" {
 
     """
 }
+
+test "the line of verdicts has commas, like the counts above it" {
+  expect run_with("--duration 10ms --batch 4 --min-sensors 1 --hold 1s") == 0
+  expect Stdout.out == """
+    Simulated 1,600 pulses on 320 sensors.
+    Late strings: 8 13 14
+    Silent sensors: 0:14 10:16 11:7 12:14
+
+    Batches of 4
+      replacement: 1,511 events
+      old module:  1,511 events, 0 late pulses dropped
+      1,511 same, 0 lost, 0 split, 0 changed, 0 extra
+
+    """
+}

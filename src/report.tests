@@ -64,6 +64,20 @@ test "the replacement's dropped pulses are only mentioned if there are any" {
   expect text.lines()[0] == "  replacement: 0 events{ending}"
 }
 
+test "all five verdicts' counts have commas" {
+  var new_events = List<Event>(), old_events = List<Event>()
+  for first in 0..10_000 by 10 {
+    p = List.filled_by(10, at => Pulse { time: 500 * (first + at), sensor: at, id: first + at })
+    new_events.append([p[0..1], p[1..2], p[2..5], p[6..8]].map(event_of))
+    old_events.append([p[0..1], p[2..3], p[4..5], p[5..7], p[8..10]].map(event_of))
+  }
+
+  waits = new_events.map(_ => Wait.until_end(0))
+  outcome = Trial { new_events, waits, new_dropped: 0, old_events, old_dropped: 0 }
+  text = describe_trial(outcome, Detector { width: 2, levels: 3 }, lists_events: false)
+  expect text.lines()[2] == "  1,000 same, 1,000 lost, 1,000 split, 1,000 changed, 1,000 extra"
+}
+
 fn model_span(span: Span) -> Text { "{span.start.with_commas()} to {span.end.with_commas()} ns" }
 
 // For a detector with three levels.
