@@ -40,9 +40,11 @@ pub fn describe_replay(tally: Tally, detector: Detector) -> Text {
 // A trial's indented lines, which go below its heading.
 pub fn describe_trial(trial: Trial, detector: Detector, lists_events: Bool) -> Text {
   findings = compare(trial.new_events, trial.old_events)
-  totals = Verdict.all.map(
-    verdict => "{findings.count(finding => finding.verdict == verdict)} {verdict.name}"
-  )
+  totals = Verdict.all.map(verdict => {
+    total = findings.count(finding => finding.verdict == verdict)
+    "{total.with_commas()} {verdict.name}"
+  })
+
   new_dropped = if trial.new_dropped > 0 { ", {dropped(trial.new_dropped)}" } else { "" }
   var lines: List<Text> = [
     "  replacement: {count(trial.new_events.size, "event")}{new_dropped}",
