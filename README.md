@@ -92,9 +92,9 @@ goes on without it:
 4. `went backward`: a pulse or REACHED is below the last accepted REACHED that its stream gave as a
    number.
 
-A refused batch isn't counted in the report's first line, and neither builder gets its pulses. But if
-its REACHED is `silent`, its sensor is silent from then on, and the events that this brings out waited
-for that batch.
+A refused batch isn't counted in the report's first line, and neither builder gets its pulses. But
+if its REACHED is `silent`, its sensor is silent from then on, and the events that this brings out
+waited for that batch.
 
 There are three limits:
 
@@ -167,8 +167,8 @@ they close a window:
   order of arrival.
 
 Those rules cover the pulses that the replacement keeps. It drops exactly the accepted pulses that
-are at or before the end of a window that had already closed, and counts them. Without `--rejoin`, it
-drops none.
+are at or before the end of a window that had already closed, and counts them. Without `--rejoin`,
+it drops none.
 
 **Refusals** (src/builder.stet, src/bench.stet):
 
@@ -221,8 +221,8 @@ drops none.
 - A replay's proof starts at the batches that were read, and compares corrected times. That its
   refusals follow the rules in ticks, and are listed with the right lines, sensors and reasons, is
   tested against a model on drawn recordings. So are its pulse count, silent sensors and old events,
-  that a returning sensor is active again at its REACHED, and that a trial or a replay returns the
-  waits that were worked out.
+  that a returning sensor is active again at its REACHED or just after the last closed window, and
+  that a trial or a replay returns the waits that were worked out.
 - That `--rejoin` changes nothing unless a sensor returns is only tested, on drawn recordings.
 - That long windows and frequent returns don't slow a run much is only tested, by
   test/long_windows.sh and test/rejoin.sh.

@@ -76,6 +76,7 @@ pub fn Bench.send(edit self, batch: RawBatch) {
     @new_builder.streams() == earlier.streams().with_item_at(batch.sensor, :silent)
       and @new_builder.promised() == earlier.promised()
       and @new_builder.kept == earlier.kept
+      and identical(@old_builder, old @old_builder)
   }
 
   claim if fails { @accepted == old @accepted and OldBuilder.add never called }

@@ -92,6 +92,16 @@ pub fn Builder.add(edit self, batch: Batch) -> List<Event> {
   claim if fails { identical(self, old self) }
   claim @trigger() == (old self).trigger() and @allows_rejoin() == (old self).allows_rejoin()
 
+  claim if succeeds {
+    @promised()
+      == if batch.progress is :reached(time) {
+        (old self).promised().with_item_at(batch.sensor, time)
+      } else {
+        (old self).promised()
+      }
+  }
+
+  // A stream that's behind the last closed window starts just after it, without its earlier pulses.
   spec closed_until = (old self).closed_until()
   claim if succeeds {
     progress = batch.progress.at_least(closed_until)
