@@ -1,4 +1,3 @@
-import arrays
 import random
 import ./comparison { random_events }
 import ./grouper { Event }
@@ -104,7 +103,8 @@ test "every difference is listed in full, and the totals count them" (seed: u64)
     listing.add(model_pulse_line("added", added, event.span.start))
   }
 
-  [same, lost, split, changed, extra] = arrays.map(counts, total => total.with_commas())
+  [same, lost, split, changed, extra] =
+    counts.map(total => total.with_commas()) else panic("there are five verdicts")
   waits = new_events.map(_ => Wait.until_end(0))
   outcome = Trial { new_events, waits, new_dropped: 0, old_events, old_dropped: 0 }
   text = describe_trial(outcome, Detector { width: 2, levels: 3 }, lists_events: false)
