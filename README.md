@@ -117,7 +117,8 @@ takes 528 MB for its 309,342 events, against 13 MB with no events.
 With `--rejoin`, which needs `--replay`, a sensor may fall silent and return any number of times. A
 returning batch's pulses go to both builders, and its stream is active again at its REACHED, so
 events wait for it as for any other. If its REACHED is `silent`, its pulses count and the sensor
-stays silent. `Silent sensors:` lists those that are silent when the recording ends.
+stays silent. `Silent sensors:` lists those that are silent when the recording ends. If no sensor
+sends a batch after falling silent, `--rejoin` makes no difference.
 
 Nothing waits for a silent sensor, so windows close without it, and a closed window never opens
 again. That goes for the window of any pulse that the replacement has kept, whether or not it
@@ -126,7 +127,8 @@ them:
 
 - The replacement drops each pulse that, in corrected time, is at or before the end of a window that
   closed before its batch came. That may be the returning batch or a later one. If it dropped any,
-  its line says so, as in `replacement: 170 events, 343 late pulses dropped`.
+  its line says so, as in `replacement: 170 events, 343 late pulses dropped`. A dropped pulse opens
+  no window, so it makes no other pulse late.
 - The old module gets those pulses too, and the report's first line counts them.
 - If REACHED is at or before the last closed window's end, the stream counts as having reached the
   nanosecond after that end, for waits too. `went backward` still goes by the number that it gave.
@@ -140,6 +142,10 @@ Each pulse opens a window, which triggers if enough distinct neighbors of that p
 pulse in it. Neighbors are at most one string away in the grid, diagonals included, and at most two
 levels up or down. A sensor counts as its own neighbor. Triggered windows that overlap are joined
 into one event, which holds every pulse from that time.
+
+So two flashes at once are one event, however far apart they are. And only the neighbors of the
+sensor that opens a window count: pulses on levels 0, 2 and 4 of a string count as three if level 2
+is first, but not if a particle passes them in order.
 
 Both builders follow that rule, and both use the C module's clock correction. They differ in when
 they close a window:
