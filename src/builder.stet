@@ -4,7 +4,7 @@ part proofs/builder
 import ./coincidence { Trigger }
 import ./detector { Sensor }
 import ./grouper { Event, Grouper, are_events_of }
-import ./merger { Batch, Horizon, Merger, Progress, Refusal, end_of_time, is_sorted_between }
+import ./merger { Batch, Cutoff, Merger, Progress, Refusal, end_of_time, is_sorted_between }
 import ./timeline { Pulse, Span, pulses_since }
 
 pub type Builder {
@@ -30,23 +30,24 @@ pub type Builder {
 
 // Both have stopped at the same time, just after the end of the last closed window.
 spec fn are_in_step(merging: Merger, grouping: Grouper) -> Bool {
-  until = merging.released_until
-  grouping.horizon == until
-    and is_sorted_between(grouping.seen, 0, until)
-    and (until == 0
-      or any opener in grouping.seen { opener.time + grouping.trigger.window_ns + 1 == until })
+  closed_until = merging.closed_until
+  grouping.closed_until == closed_until
+    and is_sorted_between(grouping.seen, 0, closed_until)
+    and (closed_until == 0 or any opener in grouping.seen {
+      opener.time + grouping.trigger.window_ns + 1 == closed_until
+    })
 }
 
 pub spec fn Builder.trigger(self) -> Trigger { @grouping.trigger }
 pub spec fn Builder.streams(self) -> [Progress] { @merging.streams }
 pub spec fn Builder.allows_rejoin(self) -> Bool { @merging.allows_rejoin }
 pub spec fn Builder.accepts(self, batch: Batch) -> Bool { @merging.accepts(batch) }
-pub spec fn Builder.promised(self) -> [Horizon] { @merging.promised }
+pub spec fn Builder.promised(self) -> [Cutoff] { @merging.promised }
 pub spec fn Builder.merged(self) -> [Pulse] { @grouping.seen }
 pub spec fn Builder.emitted(self) -> [Event] { @grouping.emitted }
 
 // The nanosecond after the last closed window's end, or 0 if none has closed.
-pub spec fn Builder.closed_until(self) -> Horizon { @grouping.horizon }
+pub spec fn Builder.closed_until(self) -> Cutoff { @grouping.closed_until }
 
 pub spec fn Builder.has_closed_window_of(self, opener: Pulse) -> Bool {
   opener.time + @trigger().window_ns < @closed_until()
@@ -67,7 +68,7 @@ pub spec fn Builder.is_finished(self) -> Bool {
 // Silent streams don't count, so this is true of any time once they're all silent.
 pub spec fn Builder.active_streams_have_passed(self, time: Int) -> Bool {
   every stream in @streams() {
-    if stream is :reached(reached) { time < reached }
+    if stream is :reached(sent_until) { time < sent_until }
   }
 }
 
@@ -196,13 +197,14 @@ fn close_passed_windows(edit merging: Merger, edit grouping: Grouper) {
   proved require are_in_step(merging, grouping)
 
   spec kept = (old grouping).seen + (old merging).held()
-  claim are_in_step(merging, grouping) and (old grouping).horizon <= grouping.horizon
+  claim are_in_step(merging, grouping) and (old grouping).closed_until <= grouping.closed_until
   claim is_permutation(grouping.seen + merging.held(), kept)
   claim grouping.has_closed_windows_before(merging.horizon, grouping.seen + merging.held())
   claim grouping.trigger == (old grouping).trigger and grouping.emitted == (old grouping).emitted
 
   while (grouping.next_opener() else merging.first_waiting()) is some(opener) {
-    invariant are_in_step(merging, grouping) and (old grouping).horizon <= grouping.horizon
+    invariant are_in_step(merging, grouping)
+      and (old grouping).closed_until <= grouping.closed_until
 
     end = grouping.trigger.window(opener).end
     if end >= merging.horizon { return }

@@ -127,10 +127,10 @@ test "pulses are merged only as far as the end of the last closed window" {
     _ = builder.add(Batch { sensor, pulses: [], progress: :silent })
   }
 
-  (progress, until) = each((Progress.reached(15), 0), (:reached(19), 16), (:silent, 24))
+  (progress, closed_until) = each((Progress.reached(15), 0), (:reached(19), 16), (:silent, 24))
   pulses = [10, 14, 18].map(time => Pulse { time, sensor: 0, id: time })
   _ = builder.add(Batch { sensor: 0, pulses, progress })
-  expect builder.merging.released_until == until
+  expect builder.merging.closed_until == closed_until
 }
 
 fn batch_of(sensor: Sensor, times: [timeline.Time], progress: Progress) -> Batch {

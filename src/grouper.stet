@@ -3,7 +3,7 @@ part proofs/grouper
 
 import ./coincidence { Counter, Trigger }
 import ./joining { are_apart, are_in_start_order, joined, with_window }
-import ./merger { Horizon, end_of_time }
+import ./merger { Cutoff, end_of_time }
 import ./timeline { Pulse, Span, is_in_time_order, pulses_during, pulses_since }
 
 // A window's start and its length are each a Time.
@@ -17,14 +17,14 @@ pub spec fn triggered_windows(trigger: Trigger, openers: [Pulse], pulses: [Pulse
     .map(opener => trigger.window(opener))
 }
 
-// The pulses whose windows end before the horizon.
-spec fn closed_openers(trigger: Trigger, pulses: [Pulse], horizon: Int) -> [Pulse] {
-  pulses.filter(pulse => pulse.time + trigger.window_ns < horizon)
+// The pulses whose windows end before `closed_until`.
+spec fn closed_openers(trigger: Trigger, pulses: [Pulse], closed_until: Int) -> [Pulse] {
+  pulses.filter(pulse => pulse.time + trigger.window_ns < closed_until)
 }
 
 pub type Grouper {
   pub readonly trigger: Trigger,
-  pub readonly horizon: Horizon = 0,         // Windows that end before this are closed.
+  pub readonly closed_until: Cutoff = 0,     // Windows that end before this are closed.
   pub readonly open_spans: List<Span> = [],  // A later window could still join these.
   recent: List<Pulse> = [],
   recent_since: Int,
@@ -34,35 +34,35 @@ pub type Grouper {
 }
   claim is_in_time_order(@seen)
   claim @emitted.map(event => event.span) + @open_spans
-    == joined(triggered_windows(@trigger, closed_openers(@trigger, @seen, @horizon), @seen))
+    == joined(triggered_windows(@trigger, closed_openers(@trigger, @seen, @closed_until), @seen))
   claim every event in @emitted { event.pulses == pulses_during(event.span, @seen) }
   claim every event in @emitted {
-    event.span.end < @horizon and every pulse in @seen {
-      if pulse.time <= event.span.end { pulse.time + @trigger.window_ns < @horizon }
+    event.span.end < @closed_until and every pulse in @seen {
+      if pulse.time <= event.span.end { pulse.time + @trigger.window_ns < @closed_until }
     }
   }
   claim @recent == pulses_since(@recent_since, @seen) and is_in_time_order(@recent)
-  claim @recent_since <= @horizon - @trigger.window_ns
-  claim @counter.trigger == @trigger and @counter.until <= @horizon
-  claim @counter.is_ready_from(@horizon - @trigger.window_ns, @recent)
+  claim @recent_since <= @closed_until - @trigger.window_ns
+  claim @counter.trigger == @trigger and @counter.until <= @closed_until
+  claim @counter.is_ready_from(@closed_until - @trigger.window_ns, @recent)
   claim every span in @open_spans {
-    @recent_since <= span.start and span.end < min(@horizon, after_every_window)
+    @recent_since <= span.start and span.end < min(@closed_until, after_every_window)
   }
 
-// Of these pulses' windows, each one that ends before `reached` is closed.
-pub spec fn Grouper.has_closed_windows_before(self, reached: Int, pulses: [Pulse]) -> Bool {
+// Of these pulses' windows, each one that ends before the horizon is closed.
+pub spec fn Grouper.has_closed_windows_before(self, horizon: Int, pulses: [Pulse]) -> Bool {
   every pulse in pulses {
-    if pulse.time + @trigger.window_ns < reached { pulse.time + @trigger.window_ns < @horizon }
+    if pulse.time + @trigger.window_ns < horizon { pulse.time + @trigger.window_ns < @closed_until }
   }
 }
 
-// No span is kept open if the last window that could join it ends before `reached`.
-pub spec fn Grouper.is_up_to_date(self, reached: Int) -> Bool {
-  every span in @open_spans { reached <= span.end + @trigger.window_ns }
+// No span is kept open if the last window that could join it ends before the horizon.
+pub spec fn Grouper.is_up_to_date(self, horizon: Int) -> Bool {
+  every span in @open_spans { horizon <= span.end + @trigger.window_ns }
 }
 
 pub fn Grouper.new(trigger: Trigger) -> Grouper {
-  claim result.trigger == trigger and result.horizon == 0
+  claim result.trigger == trigger and result.closed_until == 0
   claim result.seen.size == 0 and result.emitted.size == 0 and result.open_spans.size == 0
 
   Grouper { trigger, recent_since: -trigger.window_ns, counter: Counter(trigger) }
@@ -72,24 +72,26 @@ pub fn Grouper.new(trigger: Trigger) -> Grouper {
 pub fn Grouper.next_opener(self) -> Pulse? {
   claim if result is some(next) {
     @seen.has(next)
-      and @horizon <= next.time + @trigger.window_ns
+      and @closed_until <= next.time + @trigger.window_ns
       and @has_closed_windows_before(next.time + @trigger.window_ns, @seen)
   } else {
     @has_closed_windows_before(end_of_time, @seen)
   }
 
-  @recent.get(@recent.partition_point(pulse => pulse.time + @trigger.window_ns < @horizon))
+  @recent.get(@recent.partition_point(pulse => pulse.time + @trigger.window_ns < @closed_until))
 }
 
-// Takes all the pulses between the last horizon and this one, and closes the windows before it.
-pub fn Grouper.advance(edit self, pulses: [Pulse], horizon: Horizon) {
-  proved require @horizon <= horizon and every pulse in pulses { @horizon <= pulse.time }
+// Takes all the pulses between the old `closed_until` and this one, and closes the windows that end
+// before it.
+pub fn Grouper.advance(edit self, pulses: [Pulse], closed_until: Cutoff) {
+  proved require @closed_until <= closed_until
+    and every pulse in pulses { @closed_until <= pulse.time }
   proved require is_in_time_order(@seen + pulses)
-  claim @trigger == old @trigger and @horizon == horizon
+  claim @trigger == old @trigger and @closed_until == closed_until
   claim @seen == old @seen + pulses and @emitted == old @emitted
 
   @receive(pulses)
-  @close_windows(horizon)
+  @close_windows(closed_until)
 }
 
 // What the events of a whole run are: its triggered windows, joined, each with all of its pulses.
@@ -99,11 +101,11 @@ pub spec fn are_events_of(events: [Event], trigger: Trigger, pulses: [Pulse]) ->
 }
 
 fn Grouper.receive(edit self, pulses: [Pulse]) {
-  proved require every pulse in pulses { @horizon <= pulse.time }
+  proved require every pulse in pulses { @closed_until <= pulse.time }
   proved require is_in_time_order(@seen + pulses)
   claim @seen == old @seen + pulses
 
-  proof later_pulses_change_no_closed_window(@trigger, @seen, pulses, @horizon)
+  proof later_pulses_change_no_closed_window(@trigger, @seen, pulses, @closed_until)
   prove every event in @emitted { event.pulses == pulses_during(event.span, @seen + pulses) } by {
     later_pulses_are_outside(event.span, @seen, pulses)
   }
@@ -112,16 +114,18 @@ fn Grouper.receive(edit self, pulses: [Pulse]) {
   @seen = proof_only(@seen + pulses)
 }
 
-fn Grouper.close_windows(edit self, horizon: Horizon) {
-  proved require @horizon <= horizon
-  claim @horizon == horizon
+fn Grouper.close_windows(edit self, closed_until: Cutoff) {
+  proved require @closed_until <= closed_until
+  claim @closed_until == closed_until
 
   window_ns = @trigger.window_ns
-  opening = Span { start: @horizon - window_ns, end: horizon - window_ns - 1 }
+  opening = Span { start: @closed_until - window_ns, end: closed_until - window_ns - 1 }
   windows = find_triggered(edit @counter, opening, @recent)
 
-  spec closed = triggered_windows(@trigger, closed_openers(@trigger, @seen, @horizon), @seen)
-  proof recent_pulses_decide_new_windows(@trigger, @seen, @recent_since, @horizon, horizon)
+  spec closed = triggered_windows(@trigger, closed_openers(@trigger, @seen, @closed_until), @seen)
+  proof recent_pulses_decide_new_windows(
+    @trigger, @seen, @recent_since, @closed_until, closed_until,
+  )
   for at, window in windows {
     // Joining only onto the open spans gives the same result as joining the whole run's windows.
     invariant @emitted.map(event => event.span) + @open_spans == joined(closed + windows[..at])
@@ -135,7 +139,7 @@ fn Grouper.close_windows(edit self, horizon: Horizon) {
     joining.add_window(edit @open_spans, window)
   }
 
-  @horizon = horizon
+  @closed_until = closed_until
 }
 
 // Decides the windows that open during this span.
@@ -162,19 +166,19 @@ fn find_triggered(edit counter: Counter, opening: Span, pulses: [Pulse]) -> List
   windows
 }
 
-// Returns the events that no pulse from `reached` on could change. A span is finished once a window
-// that opens at its very end would have closed.
-pub fn Grouper.take_events(edit self, reached: Horizon) -> List<Event> {
-  proved require @has_closed_windows_before(reached, @seen)
-  claim @trigger == old @trigger and @horizon == old @horizon and @seen == old @seen
+// Returns the events that no pulse from the horizon on could change. A span is finished once a
+// window that opens at its very end would have closed.
+pub fn Grouper.take_events(edit self, horizon: Cutoff) -> List<Event> {
+  proved require @has_closed_windows_before(horizon, @seen)
+  claim @trigger == old @trigger and @closed_until == old @closed_until and @seen == old @seen
   claim @emitted == old @emitted + result
-  claim @is_up_to_date(reached)
-  claim every event in result { event.span.end + @trigger.window_ns < reached }
-  claim if reached == end_of_time { are_events_of(@emitted, @trigger, @seen) }
+  claim @is_up_to_date(horizon)
+  claim every event in result { event.span.end + @trigger.window_ns < horizon }
+  claim if horizon == end_of_time { are_events_of(@emitted, @trigger, @seen) }
 
   proof open_spans_are_apart(self)
   finished =
-    @open_spans.find_where(span => span.end + @trigger.window_ns >= reached) else @open_spans.size
+    @open_spans.find_where(span => span.end + @trigger.window_ns >= horizon) else @open_spans.size
   prove every span in @open_spans {
     pulses_during(span, @recent) == pulses_during(span, @seen)
   } by {
@@ -185,12 +189,12 @@ pub fn Grouper.take_events(edit self, reached: Horizon) -> List<Event> {
   @open_spans.remove_range(0, finished)
   @emitted = proof_only(@emitted + events)
   @forget_old_pulses()
-  prove if reached == end_of_time { closed_openers(@trigger, @seen, @horizon) == @seen }
+  prove if horizon == end_of_time { closed_openers(@trigger, @seen, @closed_until) == @seen }
   events
 }
 
 fn Grouper.forget_old_pulses(edit self) {
-  var needed_since = @horizon - @trigger.window_ns
+  var needed_since = @closed_until - @trigger.window_ns
   for span in @open_spans { needed_since = min(needed_since, span.start) }
 
   // The pulses that are kept have to be moved, so wait until most can go.

@@ -9,7 +9,8 @@ const two_in_10ns = Trigger {
 
 fn pulse_at(time: Time, sensor: Sensor) -> Pulse { Pulse { time, sensor, id: 0 } }
 
-fn Grouper.send(edit self, pulses: [Pulse], horizon: Horizon) -> List<Event> {
+// Closes every window that ends before the horizon, and returns the events that this finishes.
+fn Grouper.send(edit self, pulses: [Pulse], horizon: Cutoff) -> List<Event> {
   @advance(pulses, horizon)
   @take_events(horizon)
 }

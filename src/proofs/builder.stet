@@ -8,24 +8,30 @@ pub proof fn passed_events_are_out(run: Builder, later: [Pulse], whole: Builder,
   require run.active_streams_have_passed(event.span.end + run.trigger().window_ns)
   claim run.emitted().has(event)
 
-  horizon = run.grouping.horizon
-  prove every pulse in later { horizon <= pulse.time }
+  closed_until = run.grouping.closed_until
+  prove every pulse in later { closed_until <= pulse.time }
   unmerged = run.merging.held() + later
   prove is_permutation(whole.merged(), run.merged() + unmerged)
-  merged_pulses_come_first(whole.merged(), run.merged(), unmerged, horizon)
+  merged_pulses_come_first(whole.merged(), run.merged(), unmerged, closed_until)
   grouper.passed_events_are_out(
     run.grouping,
     run.merging.horizon,
-    whole.merged().filter(pulse => horizon <= pulse.time),
+    whole.merged().filter(pulse => closed_until <= pulse.time),
     event,
   )
 }
 
-proof fn merged_pulses_come_first(whole: [Pulse], merged: [Pulse], rest: [Pulse], horizon: Int) {
+proof fn merged_pulses_come_first(
+  whole: [Pulse],
+  merged: [Pulse],
+  rest: [Pulse],
+  closed_until: Int,
+) {
   require whole.sorted((a, b) => a < b), is_permutation(whole, merged + rest)
-  require is_sorted_between(merged, 0, horizon), every pulse in rest { horizon <= pulse.time }
+  require is_sorted_between(merged, 0, closed_until),
+    every pulse in rest { closed_until <= pulse.time }
 
-  spec sorted_rest = whole.filter(pulse => horizon <= pulse.time)
+  spec sorted_rest = whole.filter(pulse => closed_until <= pulse.time)
   claim whole == merged + sorted_rest
 
   prove is_permutation(merged + rest, merged + sorted_rest)
@@ -45,7 +51,7 @@ proof fn merging_loses_no_pulse(
 }
 
 proof fn nothing_is_held_at_the_end(merging: Merger, grouping: Grouper) {
-  require grouping.horizon == merging.released_until
+  require grouping.closed_until == merging.closed_until
   require grouping.has_closed_windows_before(end_of_time, merging.held())
   claim merging.held().size == 0
 }

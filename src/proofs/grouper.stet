@@ -29,13 +29,16 @@ proof fn later_pulses_change_no_closed_window(
   trigger: Trigger,
   seen: [Pulse],
   later: [Pulse],
-  horizon: Int,
+  closed_until: Int,
 ) {
-  require every pulse in later { horizon <= pulse.time }
-  claim triggered_windows(trigger, closed_openers(trigger, seen + later, horizon), seen + later)
-    == triggered_windows(trigger, closed_openers(trigger, seen, horizon), seen)
+  require every pulse in later { closed_until <= pulse.time }
+  claim triggered_windows(
+    trigger,
+    closed_openers(trigger, seen + later, closed_until),
+    seen + later,
+  ) == triggered_windows(trigger, closed_openers(trigger, seen, closed_until), seen)
 
-  openers = closed_openers(trigger, seen, horizon)
+  openers = closed_openers(trigger, seen, closed_until)
 
   only_pulses_in_windows_count(trigger, openers, seen + later, seen)
 }
@@ -44,33 +47,48 @@ proof fn recent_pulses_decide_new_windows(
   trigger: Trigger,
   seen: [Pulse],
   since: Int,
-  from: Horizon,
-  until: Horizon,
+  was_closed_until: Cutoff,
+  closed_until: Cutoff,
 ) {
-  require is_in_time_order(seen), since <= from - trigger.window_ns, from <= until
+  require is_in_time_order(seen),
+    since <= was_closed_until - trigger.window_ns,
+    was_closed_until <= closed_until
 
   spec recent = pulses_since(since, seen)
-  spec opened = Span { start: from - trigger.window_ns, end: until - trigger.window_ns - 1 }
-  claim triggered_windows(trigger, closed_openers(trigger, seen, until), seen)
-    == triggered_windows(trigger, closed_openers(trigger, seen, from), seen)
+  spec opened = Span {
+    start: was_closed_until - trigger.window_ns,
+    end: closed_until - trigger.window_ns - 1,
+  }
+
+  claim triggered_windows(trigger, closed_openers(trigger, seen, closed_until), seen)
+    == triggered_windows(trigger, closed_openers(trigger, seen, was_closed_until), seen)
       + triggered_windows(trigger, pulses_during(opened, recent), recent)
 
   openers = pulses_during(opened, seen)
   older_pulses_are_outside(opened, seen, since)
-  openers_close_in_order(trigger, seen, from, until)
+  openers_close_in_order(trigger, seen, was_closed_until, closed_until)
 
   only_pulses_in_windows_count(trigger, openers, recent, seen)
 }
 
-proof fn openers_close_in_order(trigger: Trigger, seen: [Pulse], from: Horizon, until: Horizon) {
-  require is_in_time_order(seen), from <= until
+proof fn openers_close_in_order(
+  trigger: Trigger,
+  seen: [Pulse],
+  was_closed_until: Cutoff,
+  closed_until: Cutoff,
+) {
+  require is_in_time_order(seen), was_closed_until <= closed_until
 
-  spec opened = Span { start: from - trigger.window_ns, end: until - trigger.window_ns - 1 }
-  claim closed_openers(trigger, seen, until)
-    == closed_openers(trigger, seen, from) + pulses_during(opened, seen)
+  spec opened = Span {
+    start: was_closed_until - trigger.window_ns,
+    end: closed_until - trigger.window_ns - 1,
+  }
+
+  claim closed_openers(trigger, seen, closed_until)
+    == closed_openers(trigger, seen, was_closed_until) + pulses_during(opened, seen)
 
   if seen.size > 0 {
-    openers_close_in_order(trigger, seen[..seen.size - 1], from, until)
+    openers_close_in_order(trigger, seen[..seen.size - 1], was_closed_until, closed_until)
   }
 }
 
@@ -92,40 +110,41 @@ pub proof fn windows_are_in_order(trigger: Trigger, openers: [Pulse], pulses: [P
 proof fn open_spans_are_apart(grouping: Grouper) {
   claim are_apart(grouping.open_spans)
 
-  openers = closed_openers(grouping.trigger, grouping.seen, grouping.horizon)
+  openers = closed_openers(grouping.trigger, grouping.seen, grouping.closed_until)
   windows_are_in_order(grouping.trigger, openers, grouping.seen)
   joining.joined_spans_are_apart(triggered_windows(grouping.trigger, openers, grouping.seen))
 }
 
 // An event of the whole run is out once the streams are more than a window past its end.
-pub proof fn passed_events_are_out(grouping: Grouper, reached: Int, later: [Pulse], event: Event) {
+pub proof fn passed_events_are_out(grouping: Grouper, horizon: Int, later: [Pulse], event: Event) {
   spec trigger = grouping.trigger
   spec pulses = grouping.seen + later
 
-  require grouping.is_up_to_date(reached), grouping.has_closed_windows_before(reached, pulses)
-  require every pulse in later { grouping.horizon <= pulse.time }
+  require grouping.is_up_to_date(horizon), grouping.has_closed_windows_before(horizon, pulses)
+  require every pulse in later { grouping.closed_until <= pulse.time }
   require joined(triggered_windows(trigger, pulses, pulses)).has(event.span)
   require is_in_time_order(pulses), event.pulses == pulses_during(event.span, pulses)
-  require event.span.end + trigger.window_ns < reached
+  require event.span.end + trigger.window_ns < horizon
 
   claim grouping.emitted.has(event)
 
-  horizon = grouping.horizon
-  closed = triggered_windows(trigger, closed_openers(trigger, pulses, horizon), pulses)
-  open = triggered_windows(trigger, pulses_since(horizon - trigger.window_ns, pulses), pulses)
-  closed_openers_come_first(trigger, pulses, horizon)
+  closed_until = grouping.closed_until
+  closed = triggered_windows(trigger, closed_openers(trigger, pulses, closed_until), pulses)
+  open = triggered_windows(trigger, pulses_since(closed_until - trigger.window_ns, pulses), pulses)
+  closed_openers_come_first(trigger, pulses, closed_until)
   prove triggered_windows(trigger, pulses, pulses) == closed + open
   joining.later_windows_make_no_earlier_span(closed, open, event.span)
-  later_pulses_change_no_closed_window(trigger, grouping.seen, later, horizon)
+  later_pulses_change_no_closed_window(trigger, grouping.seen, later, closed_until)
   later_pulses_are_outside(event.span, grouping.seen, later)
 }
 
-proof fn closed_openers_come_first(trigger: Trigger, pulses: [Pulse], horizon: Int) {
+proof fn closed_openers_come_first(trigger: Trigger, pulses: [Pulse], closed_until: Int) {
   require is_in_time_order(pulses)
   claim pulses
-    == closed_openers(trigger, pulses, horizon) + pulses_since(horizon - trigger.window_ns, pulses)
+    == closed_openers(trigger, pulses, closed_until)
+      + pulses_since(closed_until - trigger.window_ns, pulses)
 
   if pulses.size > 0 {
-    closed_openers_come_first(trigger, pulses[..pulses.size - 1], horizon)
+    closed_openers_come_first(trigger, pulses[..pulses.size - 1], closed_until)
   }
 }
