@@ -72,6 +72,20 @@ pub spec fn Builder.active_streams_have_passed(self, time: Int) -> Bool {
   }
 }
 
+// What every step of a run guarantees, given the Builder before it and the events that it returned.
+pub spec fn Builder.follows(self, earlier: Builder, events: [Event]) -> Bool {
+  is_none_early = every event in events {
+    @active_streams_have_passed(event.span.end + @trigger().window_ns)
+  }
+
+  stays_closed = earlier.closed_until() <= @closed_until()
+  @trigger() == earlier.trigger()
+    and @allows_rejoin() == earlier.allows_rejoin()
+    and @emitted() == earlier.emitted() + events
+    and is_none_early
+    and stays_closed
+}
+
 // Every sensor's stream starts out active.
 pub fn Builder.new(trigger: Trigger, allows_rejoin: Bool = false) -> Builder {
   claim result.trigger() == trigger and result.received.size == 0 and result.emitted().size == 0
@@ -91,8 +105,7 @@ pub fn Builder.add(edit self, batch: Batch) -> List<Event> {
     == ((old self).streams().get(batch.sensor) is some(:silent) and not @allows_rejoin())
 
   claim if fails { identical(self, old self) }
-  claim @trigger() == (old self).trigger() and @allows_rejoin() == (old self).allows_rejoin()
-
+  claim if succeeds { @follows(old self, result) }
   claim if succeeds {
     @promised()
       == if batch.progress is :reached(time) {
@@ -114,19 +127,6 @@ pub fn Builder.add(edit self, batch: Batch) -> List<Event> {
     @kept == old @kept + pulses_since(closed_until, batch.pulses)
   }
 
-  claim if succeeds { @emitted() == (old self).emitted() + result }
-
-  // No event comes out early, and no window opens again.
-  claim if succeeds {
-    every event in result {
-      @active_streams_have_passed(event.span.end + @trigger().window_ns)
-    }
-  }
-
-  claim every opener in old @received {
-    if (old self).has_closed_window_of(opener) { @has_closed_window_of(opener) }
-  }
-
   // One stream can't count as several sensors.
   claim every pulse in @received { pulse.sensor == batch.sensor or (old @received).has(pulse) }
 
@@ -134,28 +134,17 @@ pub fn Builder.add(edit self, batch: Batch) -> List<Event> {
   @received = proof_only(@received + batch.pulses)
   @kept = proof_only(@kept + pulses_since(closed_until, batch.pulses))
   prove is_permutation(@grouping.seen + @merging.held(), @kept)
-  close_passed_windows(edit @merging, edit @grouping)
-  prove is_permutation(@grouping.seen + @merging.held(), @kept)
-  @grouping.take_events(@merging.horizon)
+  catch_up(edit @merging, edit @grouping)
 }
 
 // Stops waiting for this sensor, and returns the events that it alone held up.
 pub fn Builder.silence(edit self, sensor: Sensor) -> List<Event> {
+  claim @follows(old self, result)
   claim @streams() == (old self).streams().with_item_at(sensor, :silent)
-  claim @trigger() == (old self).trigger() and @allows_rejoin() == (old self).allows_rejoin()
   claim @received == old @received and @kept == old @kept and @promised() == (old self).promised()
-  claim @emitted() == (old self).emitted() + result
-
-  // No event comes out early, and no window opens again.
-  claim every event in result {
-    @active_streams_have_passed(event.span.end + @trigger().window_ns)
-  }
-
-  claim (old self).closed_until() <= @closed_until()
 
   @merging.silence(sensor)
-  close_passed_windows(edit @merging, edit @grouping)
-  @grouping.take_events(@merging.horizon)
+  catch_up(edit @merging, edit @grouping)
 }
 
 // The stream is active, none is behind it, and no earlier sensor's is level with it.
@@ -180,15 +169,20 @@ pub fn Builder.furthest_behind(self) -> Sensor? {
 
 // Ends the run, and returns the remaining events.
 pub fn Builder.finish(edit self) -> List<Event> {
+  claim @follows(old self, result)
   claim @is_finished() and every stream in @streams() { stream is :silent }
-  claim @trigger() == (old self).trigger() and @allows_rejoin() == (old self).allows_rejoin()
   claim @received == old @received and @kept == old @kept
-  claim @emitted() == (old self).emitted() + result
 
   @merging.finish()
-  close_passed_windows(edit @merging, edit @grouping)
+  events = catch_up(edit @merging, edit @grouping)
   proof nothing_is_held_at_the_end(@merging, @grouping)
-  @grouping.take_events(@merging.horizon)
+  events
+}
+
+// Once the horizon has moved, this closes the windows behind it, and returns the finished events.
+inline fn catch_up(edit merging: Merger, edit grouping: Grouper) -> List<Event> {
+  close_passed_windows(edit merging, edit grouping)
+  grouping.take_events(merging.horizon)
 }
 
 // Closes each window that every active stream has passed. It merges no further than the last one's
