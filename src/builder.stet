@@ -147,6 +147,16 @@ pub fn Builder.silence(edit self, sensor: Sensor) -> List<Event> {
   catch_up(edit @merging, edit @grouping)
 }
 
+// They're in order.
+pub fn Builder.silent_sensors(self) -> List<Sensor> {
+  var silent = List<Sensor>()
+  for sensor, stream in @merging.streams {
+    if stream is :silent { silent.push(sensor) }
+  }
+
+  silent
+}
+
 // The stream is active, none is behind it, and no earlier sensor's is level with it.
 pub spec fn Builder.is_furthest_behind(self, sensor: Sensor) -> Bool {
   @streams().get(sensor) is some(:reached(own)) and every other, stream in @streams() {

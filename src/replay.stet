@@ -14,7 +14,7 @@ pub data RefusedBatch { line_number: Size, sensor: Sensor, reason: BadBatch }
 pub data Tally {
   pulses: Size = 0,
   batches: Size = 0,
-  silent_sensors: Set<Sensor> = Set(),
+  silent_sensors: List<Sensor> = [],  // those that were silent at the end, in order
   refused: List<RefusedBatch> = [],
 }
 
@@ -88,8 +88,6 @@ pub fn replay_trial(
     invariant OldBuilder.add.calls.map(call => (call.args.sensor, call.args.pulses))
       == with_pulses(builders.accepted)
 
-    // A report of silence counts even if its batch is refused.
-    if batch.reached is none { tally.silent_sensors.add(batch.sensor) }
     builders.send(batch) catch reason {
       tally.refused.push(RefusedBatch { line_number, sensor: batch.sensor, reason })
       continue
@@ -97,8 +95,8 @@ pub fn replay_trial(
 
     tally.pulses += batch.pulses.size
     tally.batches += 1
-    if batch.reached is not none { tally.silent_sensors.swap_remove(batch.sensor) }
   }
 
+  tally.silent_sensors = builders.new_builder.silent_sensors()
   (tally, builders.finish())
 }

@@ -133,9 +133,9 @@ fn Case.model_replay(self) -> (Tally, Trial) {
     old_dropped: seen.size - kept.size,
   }
 
-  var silent_sensors = Set<Sensor>()
+  var silent_sensors = List<Sensor>()
   for sensor in 0..4 {
-    if not streams.active.has(sensor) { silent_sensors.add(sensor) }
+    if not streams.active.has(sensor) { silent_sensors.push(sensor) }
   }
 
   (

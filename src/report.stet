@@ -24,7 +24,7 @@ pub fn describe_run(run: Run, detector: Detector) -> Text {
 pub fn describe_replay(tally: Tally, detector: Detector) -> Text {
   batches = tally.batches.with_noun("batch", "batches")
   sensors = count(detector.sensor_count(), "sensor")
-  silent = tally.silent_sensors.keys().sorted().map(sensor => detector.sensor_name(sensor))
+  silent = tally.silent_sensors.map(sensor => detector.sensor_name(sensor))
   var lines: List<Text> = [
     "Replayed {count(tally.pulses, "pulse")} in {batches} on {sensors}.",
     "Silent sensors: {listed(silent)}",
