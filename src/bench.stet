@@ -16,13 +16,17 @@ pub type Wait =
   | for_batch(sensor: Sensor, ns: Int)  // This sensor's batch did, so long after the event's end.
   | until_end(sensor: Sensor)           // The run's end did, with this stream furthest behind.
 
+pub data AwaitedEvent { event: Event, wait: Wait }
+
 pub data Trial {
-  new_events: List<Event>,
-  waits: List<Wait>,  // one for each new event
-  new_dropped: Size,  // pulses that came too late for the replacement
+  awaited: List<AwaitedEvent>,  // the replacement's events
+  new_dropped: Size,            // pulses that came too late for the replacement
   old_events: List<Event>,
   old_dropped: Size,  // pulses that came too late for the old module
 }
+
+// A copy of the replacement's events, without their waits.
+pub fn Trial.new_events(self) -> List<Event> { @awaited.map(awaited => awaited.event) }
 
 // Why a hub's batch is refused. The first that fits is given.
 pub table BadBatch | description: Str {
@@ -36,13 +40,12 @@ pub type Bench {
   pub readonly clocks: List<Calibration>,
   pub readonly new_builder: Builder,
   old_builder: OldBuilder,
-  new_events: List<Event> = [],
-  waits: List<Wait> = [],
+  awaited: List<AwaitedEvent> = [],
   old_events: List<Event> = [],
   pub readonly accepted: ProofOnly<List<RawBatch>> = proof_only([]),
 }
   claim are_pulses_of(@new_builder.received, @accepted)
-  claim @new_events == @new_builder.emitted() and @waits.size == @new_events.size
+  claim @awaited.map(awaited => awaited.event) == @new_builder.emitted()
 
 pub spec fn are_pulses_of(pulses: [Pulse], batches: [RawBatch]) -> Bool {
   pulses.map(pulse => (pulse.sensor, pulse.id))
@@ -116,26 +119,26 @@ pub fn Bench.send(edit self, batch: RawBatch) {
   claim if batch.reached is none { @new_builder.streams().get(batch.sensor) is some(:silent) }
 
   // The events that come out now waited for this batch.
-  claim every at, event in @new_events {
-    if at < (old @waits).size {
-      @waits[at] == (old @waits)[at]
+  claim every at, awaited in @awaited {
+    if at < (old @awaited).size {
+      awaited == (old @awaited)[at]
     } else {
-      @waits[at] is :for_batch(sensor, ns)
+      awaited.wait is :for_batch(sensor, ns)
         and sensor == batch.sensor
-        and event.span.end + ns == batch.arrival
+        and awaited.event.span.end + ns == batch.arrival
     }
   }
 
   // The old module can't take a pulse back, so it only gets what the replacement has accepted.
   events = correct_and_add(edit @new_builder, @clocks[batch.sensor], batch) catch reason {
     if batch.reached is none {
-      collect(edit @new_events, edit @waits, @new_builder.silence(batch.sensor), batch)
+      collect(edit @awaited, @new_builder.silence(batch.sensor), batch)
     }
 
     fail reason
   }
 
-  collect(edit @new_events, edit @waits, events, batch)
+  collect(edit @awaited, events, batch)
   @accepted = proof_only(@accepted + [batch])
 
   // The old module has no use for heartbeats, or for reports of silence.
@@ -166,16 +169,17 @@ fn is_in_the_future(batch: Batch, arrival: Time) -> Bool {
 }
 
 // Adds the events that this batch brought out, and how long each waited for it.
-fn collect(
-  edit events: List<Event>,
-  edit waits: List<Wait>,
-  take brought_out: List<Event>,
-  batch: RawBatch,
-) {
-  waits.append(
-    brought_out.map(event => Wait.for_batch(batch.sensor, batch.arrival - event.span.end))
-  )
-  events.append(brought_out)
+fn collect(edit awaited: List<AwaitedEvent>, take events: List<Event>, batch: RawBatch) {
+  claim awaited
+    == old awaited + (old events).map(event => AwaitedEvent {
+      event,
+      wait: :for_batch(batch.sensor, batch.arrival - event.span.end),
+    })
+
+  for event in take events {
+    wait = Wait.for_batch(batch.sensor, batch.arrival - event.span.end)
+    awaited.push(AwaitedEvent { event, wait })
+  }
 }
 
 // Ends the run.
@@ -186,34 +190,26 @@ pub fn Bench.finish(take self) -> Trial {
       and finished.allows_rejoin() == (old self).new_builder.allows_rejoin()
       and finished.received == (old self).new_builder.received
       and finished.kept == (old self).new_builder.kept
-      and finished.emitted() == result.new_events
+      and finished.emitted() == result.new_events()
       and finished.dropped_pulses == result.new_dropped
   }
 
-  claim result.waits.size == result.new_events.size
-  claim every at, wait in result.waits {
-    if at < (old @waits).size {
-      wait == (old @waits)[at]
+  claim every at, awaited in result.awaited {
+    if at < (old @awaited).size {
+      awaited == (old @awaited)[at]
     } else {
-      wait is :until_end(sensor) and (old self).new_builder.is_furthest_behind(sensor)
+      awaited.wait is :until_end(sensor) and (old self).new_builder.is_furthest_behind(sensor)
     }
   }
 
   furthest_behind = @new_builder.furthest_behind()
-  events = @new_builder.finish()
-  @waits.append(
-    events.map(_ => Wait.until_end(furthest_behind else panic("an event waited for no stream")))
-  )
-  @new_events.append(events)
+  for event in take @new_builder.finish() {
+    wait = Wait.until_end(furthest_behind else panic("an event waited for no stream"))
+    @awaited.push(AwaitedEvent { event, wait })
+  }
 
   new_dropped = @new_builder.dropped_pulses
-  Bench { old_builder, new_events, waits, old_events, .. } = take self
+  Bench { old_builder, awaited, old_events, .. } = take self
   old_dropped = old_builder.dropped_pulses()
-  Trial {
-    new_events,
-    waits,
-    new_dropped,
-    old_events: old_events + old_builder.finish(),
-    old_dropped,
-  }
+  Trial { awaited, new_dropped, old_events: old_events + old_builder.finish(), old_dropped }
 }

@@ -8,6 +8,8 @@ fn three_sensors(allows_rejoin: Bool = false) -> Bench {
   Bench(trigger, 0, List.filled(3, Calibration { zero: 100, drift_ppb: 0 }), allows_rejoin)
 }
 
+fn Trial.waits(self) -> List<Wait> { @awaited.map(awaited => awaited.wait) }
+
 fn batch_of(sensor: Int, reached: Ticks?, readings: [Ticks] = []) -> RawBatch {
   RawBatch {
     arrival: 150,
@@ -60,8 +62,8 @@ test "a refused batch's good pulse is in no event, and makes no other pulse late
 
   builders.send(batch_of(2, 120, [104]))
   trial = builders.finish()
-  expect trial.new_events.map(event => event.span.start) == [100]
-  expect trial.old_events == trial.new_events and trial.old_dropped == 0
+  expect trial.new_events().map(event => event.span.start) == [100]
+  expect trial.old_events == trial.new_events() and trial.old_dropped == 0
 }
 
 test "an event waits for the batch that brings it out, even one that arrives before its end" {
@@ -69,7 +71,7 @@ test "an event waits for the batch that brings it out, even one that arrives bef
   builders.send(batch_of(0, none, [100, 110]))
   builders.send(batch_of(2, none))
   builders.send(batch_of(1, each(119, none)))
-  expect builders.finish().waits == [Wait.for_batch(1, 50), :for_batch(1, -200)]
+  expect builders.finish().waits() == [Wait.for_batch(1, 50), :for_batch(1, -200)]
 }
 
 test "at the end, an event names the first of the active streams that are furthest behind" {
@@ -79,7 +81,7 @@ test "at the end, an event names the first of the active streams that are furthe
   // Sensor 2 never speaks, so it's at 0.
   (reached, behind) = each((100, 1), (101, 2))
   builders.send(batch_of(1, reached))
-  expect builders.finish().waits == [Wait.until_end(behind)]
+  expect builders.finish().waits() == [Wait.until_end(behind)]
 }
 
 test "a bad returning batch gets the first reason that fits, and leaves its sensor silent" {
@@ -92,6 +94,6 @@ test "a bad returning batch gets the first reason that fits, and leaves its sens
 
   builders.send(batch_of(2, 160, [150]))
   trial = builders.finish()
-  expect trial.waits == [Wait.for_batch(2, -700), :for_batch(2, -1200)]
-  expect trial.old_events == trial.new_events and trial.old_dropped == 0
+  expect trial.waits() == [Wait.for_batch(2, -700), :for_batch(2, -1200)]
+  expect trial.old_events == trial.new_events() and trial.old_dropped == 0
 }

@@ -48,12 +48,14 @@ spec fn Finding.is_true_of(self, old_events: [Event]) -> Bool {
     }
 }
 
-// Returns a finding for each new event, in order, and then one for each extra old event.
-pub fn compare(new_events: [Event], old_events: [Event]) -> List<Finding> {
-  spec extras = old_events.filter(event => not new_events.any(other => share_a_pulse(event, other)))
-  claim result.map(finding => finding.event) == new_events + extras
+// Returns a finding for each new event, in order, and then one for each extra old event. The
+// findings take the new events over, so that a long run's aren't copied twice.
+pub fn compare(take new_events: List<Event>, old_events: [Event]) -> List<Finding> {
+  spec given = old new_events
+  spec extras = old_events.filter(event => not given.any(other => share_a_pulse(event, other)))
+  claim result.map(finding => finding.event) == given + extras
   claim every at, finding in result {
-    if at < new_events.size {
+    if at < given.size {
       finding.is_true_of(old_events)
     } else {
       finding == Finding { verdict: :extra, event: finding.event }
@@ -69,9 +71,11 @@ pub fn compare(new_events: [Event], old_events: [Event]) -> List<Finding> {
 
   old_owners = owners(old_events)
   new_owners = owners(new_events)
-  findings = new_events.map(event => judge(event, old_events, old_owners))
   unmatched = old_events.filter(event => not event.pulses.any(pulse => new_owners.has(pulse.id)))
   prove unmatched == extras
+
+  var findings = List<Finding>()
+  for event in take new_events { findings.push(judge(event, old_events, old_owners)) }
   findings + unmatched.map(event => Finding { verdict: :extra, event })
 }
 
@@ -118,7 +122,7 @@ fn find_matches(event: Event, old_events: [Event], old_owners: Map<Size, Size>) 
   indexes.map(index => old_events[index])
 }
 
-fn judge(event: Event, old_events: [Event], old_owners: Map<Size, Size>) -> Finding {
+fn judge(take event: Event, old_events: [Event], old_owners: Map<Size, Size>) -> Finding {
   proved require are_owners_of(old_owners, old_events)
   claim result.event == event and result.is_true_of(old_events)
   claim if result.verdict is :same {

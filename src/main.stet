@@ -2,10 +2,10 @@ import cli
 import io
 import random
 import system
+import ./bench { AwaitedEvent }
 import ./coincidence { SensorCount, Trigger }
 import ./delivery { BatchSizes, Delivery }
 import ./detector { Detector, Side }
-import ./grouper { Event }
 import ./ice { Hertz, Ice }
 import ./recording { Malformed, Recording }
 import ./replay { replay_trial }
@@ -115,21 +115,26 @@ fn compare_builders(options: Options) {
 
   Console.print(report.describe_run(run, detector))
 
-  var earlier_events: List<Event>? = none
+  var earlier_events: List<AwaitedEvent>? = none
   for sizes in options.batches {
     // Each trial starts from the same state, so it repeats whichever others are asked for.
     outcome = run_trial(run, trigger, nanoseconds(options.hold), sizes, rng)
 
     // The proof of this doesn't reach the simulated delivery, or the clock correction in C.
-    if earlier_events is some(events) and events != outcome.new_events {
+    if earlier_events is some(events) and not are_same_events(events, outcome.awaited) {
       panic("batch sizes changed the replacement's events")
     }
 
     Console.print(
       "\nBatches of {sizes}\n{report.describe_trial(outcome, detector, options.events)}"
     )
-    earlier_events = outcome.new_events
+    earlier_events = outcome.awaited
   }
+}
+
+// Their waits may differ.
+fn are_same_events(a: [AwaitedEvent], b: [AwaitedEvent]) -> Bool {
+  a.size == b.size and every at, awaited in a { awaited.event == b[at].event }
 }
 
 fn compare_on_recording(path: Path, options: Options) {

@@ -1,5 +1,5 @@
 // Slow, plain versions of the rules in README.md. They call none of the code that they check.
-import ./bench { Wait }
+import ./bench { AwaitedEvent, Wait }
 import ./coincidence { Trigger }
 import ./detector { Detector }
 import ./grouper { Event }
@@ -90,12 +90,12 @@ fn Streams.have_passed(self, time: Int) -> Bool { @active.all((_, reached) => ti
 
 // An event comes out once its pulses are in, and every active stream is more than a window past its
 // end.
-pub fn waits(
+pub fn with_waits(
   all_events: [Event],
   window: Int,
   clocks: [Calibration],
   batches: [RawBatch],
-) -> List<Wait> {
+) -> List<AwaitedEvent> {
   var streams = Streams(window, clocks), found = List<Wait>()
   for batch in batches {
     streams.accept(batch)
@@ -110,5 +110,5 @@ pub fn waits(
     found.grow_to(all_events.size, :until_end(sensor))
   }
 
-  found
+  List.filled_by(all_events.size, at => AwaitedEvent { event: all_events[at], wait: found[at] })
 }

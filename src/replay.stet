@@ -49,7 +49,7 @@ pub fn replay_trial(
         and finished.trigger() == trigger
         and finished.allows_rejoin() == allows_rejoin
         and are_pulses_of(finished.received, accepted())
-        and finished.emitted() == result.1.new_events
+        and finished.emitted() == result.1.new_events()
         and finished.dropped_pulses == result.1.new_dropped
     }
   }

@@ -1,6 +1,7 @@
 // These tests call the real C code.
 import random { Rng }
 import system { FakeDisk }
+import ./bench { AwaitedEvent }
 import ./detector { Detector }
 import ./model
 import ./readout { Calibration, RawBatch, RawPulse }
@@ -126,8 +127,7 @@ fn Case.model_replay(self) -> (Tally, Trial) {
   kept = model.kept_pulses(corrected, @hold_ns)
   new_events = model.events(@trigger, streams.kept)
   trial = Trial {
-    new_events,
-    waits: model.waits(new_events, @trigger.window_ns, @clocks, heard),
+    awaited: model.with_waits(new_events, @trigger.window_ns, @clocks, heard),
     new_dropped: seen.size - streams.kept.size,
     old_events: model.events(@trigger, kept),
     old_dropped: seen.size - kept.size,
@@ -155,7 +155,7 @@ test "the drawn recordings have every kind of refusal and wait" {
   for _ in 0..30 {
     (tally, trial) = random_case(edit rng).replay()
     reasons.extend(tally.refused.map(refused => refused.reason))
-    for wait in trial.waits {
+    for AwaitedEvent { wait, .. } in trial.awaited {
       waits.add(if wait is :for_batch(_, ns) { ns.sign() } else { none })
     }
   }
@@ -226,7 +226,8 @@ test "no sensor holds up an event once its latest batch has said `silent`" (seed
   for sensor in 0..4 {
     latest = case.batches.last_where(batch => batch.sensor == sensor) else continue
     if latest.reached is none {
-      expect tally.silent_sensors.has(sensor) and not trial.waits.has(:until_end(sensor))
+      expect tally.silent_sensors.has(sensor)
+        and trial.awaited.all(awaited => awaited.wait != :until_end(sensor))
     }
   }
 

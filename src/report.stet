@@ -1,5 +1,5 @@
 // Words the comparison for the person who ran it.
-import ./bench { Trial, Wait }
+import ./bench { AwaitedEvent, Trial, Wait }
 import ./comparison { Finding, Verdict, compare }
 import ./detector { Detector }
 import ./grouper { Event }
@@ -39,7 +39,7 @@ pub fn describe_replay(tally: Tally, detector: Detector) -> Text {
 
 // A trial's indented lines, which go below its heading.
 pub fn describe_trial(trial: Trial, detector: Detector, lists_events: Bool) -> Text {
-  findings = compare(trial.new_events, trial.old_events)
+  findings = compare(trial.new_events(), trial.old_events)
   totals = Verdict.all.map(verdict => {
     total = findings.count(finding => finding.verdict == verdict)
     "{total.with_commas()} {verdict.name}"
@@ -47,7 +47,7 @@ pub fn describe_trial(trial: Trial, detector: Detector, lists_events: Bool) -> T
 
   new_dropped = if trial.new_dropped > 0 { ", {dropped(trial.new_dropped)}" } else { "" }
   var lines: List<Text> = [
-    "  replacement: {count(trial.new_events.size, "event")}{new_dropped}",
+    "  replacement: {count(trial.awaited.size, "event")}{new_dropped}",
     "  old module:  {count(trial.old_events.size, "event")}, {dropped(trial.old_dropped)}",
     "  {totals.join(", ")}",
   ]
@@ -56,8 +56,8 @@ pub fn describe_trial(trial: Trial, detector: Detector, lists_events: Bool) -> T
   }
 
   if lists_events {
-    for at, event in trial.new_events {
-      lines.push("  event: {event_summary(event)}, {describe_wait(trial.waits[at], detector)}")
+    for AwaitedEvent { event, wait } in trial.awaited {
+      lines.push("  event: {event_summary(event)}, {describe_wait(wait, detector)}")
       lines.push("    {listed(event.pulses.map(pulse => pulse_name(pulse, event.span, detector)))}")
     }
   }

@@ -8,11 +8,14 @@ fn event_of(pulses: [Pulse]) -> Event {
   Event { span: Span { start: pulses[0].time, end: pulses[pulses.size - 1].time + 10 }, pulses }
 }
 
+fn waiting_until_end(events: [Event]) -> List<AwaitedEvent> {
+  events.map(event => AwaitedEvent { event, wait: :until_end(0) })
+}
+
 test "each kind of difference is listed, and events that are the same are only counted" {
   p = List.filled_by(10, id => Pulse { time: 500 * id, sensor: id, id })
   outcome = Trial {
-    new_events: [p[0..1], p[1..2], p[2..5], p[6..8]].map(event_of),
-    waits: List.filled(4, Wait.until_end(0)),
+    awaited: waiting_until_end([p[0..1], p[1..2], p[2..5], p[6..8]].map(event_of)),
     new_dropped: 0,
     old_events: [p[0..1], p[2..3], p[4..5], p[5..7], p[8..10]].map(event_of),
     old_dropped: 3,
@@ -40,7 +43,8 @@ test "events are listed last, each with its wait and its pulses" {
   p = List.filled_by(4, id => Pulse { time: 1500 * id, sensor: id, id })
   new_events = [p[0..2], p[2..3], p[3..4]].map(event_of)
   waits: List<Wait> = [:for_batch(5, 8600), :for_batch(0, -2010), :until_end(11)]
-  outcome = Trial { new_events, waits, new_dropped: 0, old_events: new_events[..2], old_dropped: 1 }
+  awaited = List.filled_by(3, at => AwaitedEvent { event: new_events[at], wait: waits[at] })
+  outcome = Trial { awaited, new_dropped: 0, old_events: new_events[..2], old_dropped: 1 }
   expect describe_trial(outcome, Detector { width: 2, levels: 3 }, lists_events: true) == """
       replacement: 3 events
       old module:  2 events, 1 late pulse dropped
@@ -59,7 +63,7 @@ test "events are listed last, each with its wait and its pulses" {
 test "the replacement's dropped pulses are only mentioned if there are any" {
   (new_dropped, ending) =
     each((0, ""), (1, ", 1 late pulse dropped"), (1000, ", 1,000 late pulses dropped"))
-  outcome = Trial { new_events: [], waits: [], new_dropped, old_events: [], old_dropped: 2 }
+  outcome = Trial { awaited: [], new_dropped, old_events: [], old_dropped: 2 }
   text = describe_trial(outcome, Detector { width: 2, levels: 3 }, lists_events: false)
   expect text.lines()[0] == "  replacement: 0 events{ending}"
 }
@@ -72,8 +76,8 @@ test "all five verdicts' counts have commas" {
     old_events.append([p[0..1], p[2..3], p[4..5], p[5..7], p[8..10]].map(event_of))
   }
 
-  waits = new_events.map(_ => Wait.until_end(0))
-  outcome = Trial { new_events, waits, new_dropped: 0, old_events, old_dropped: 0 }
+  awaited = waiting_until_end(new_events)
+  outcome = Trial { awaited, new_dropped: 0, old_events, old_dropped: 0 }
   text = describe_trial(outcome, Detector { width: 2, levels: 3 }, lists_events: false)
   expect text.lines()[2] == "  1,000 same, 1,000 lost, 1,000 split, 1,000 changed, 1,000 extra"
 }
@@ -105,8 +109,8 @@ test "every difference is listed in full, and the totals count them" (seed: u64)
 
   [same, lost, split, changed, extra] =
     counts.map(total => total.with_commas()) else panic("there are five verdicts")
-  waits = new_events.map(_ => Wait.until_end(0))
-  outcome = Trial { new_events, waits, new_dropped: 0, old_events, old_dropped: 0 }
+  awaited = waiting_until_end(new_events)
+  outcome = Trial { awaited, new_dropped: 0, old_events, old_dropped: 0 }
   text = describe_trial(outcome, Detector { width: 2, levels: 3 }, lists_events: false)
   expect text.lines()[2..].join("\n")
     == "  {same} same, {lost} lost, {split} split, {changed} changed, {extra} extra{listing}"

@@ -21,7 +21,7 @@ pub fn run_trial(run: Run, trigger: Trigger, hold_ns: Time, sizes: BatchSizes, r
       and finished.trigger() == trigger
       and are_pulses_of(finished.received, delivered())
       and finished.kept == finished.received
-      and finished.emitted() == result.new_events
+      and finished.emitted() == result.new_events()
   }
 
   claim result.new_dropped == 0

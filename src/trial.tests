@@ -28,7 +28,7 @@ test "the builders agree if the old one holds pulses long enough" (
   trigger = Trigger { detector: small, window_ns: 25 * ticks, min_sensors }
   trial = run_trial(run, trigger, long_hold_ns, BatchSizes { low: 1, high: 5 }, rng)
   expect trial.old_dropped == 0
-  expect trial.old_events == trial.new_events
+  expect trial.old_events == trial.new_events()
 }
 
 test "they agree with a hold of two ticks, if no pulse is late" (
@@ -41,7 +41,7 @@ test "they agree with a hold of two ticks, if no pulse is late" (
   trigger = Trigger { detector: small, window_ns: 25 * ticks, min_sensors }
   trial = run_trial(run, trigger, 50, BatchSizes { low: 1, high: 1 }, rng)
   expect trial.old_dropped == 0
-  expect trial.old_events == trial.new_events
+  expect trial.old_events == trial.new_events()
 }
 
 test "batch sizes change the old module's events, and not the replacement's" {
@@ -52,8 +52,8 @@ test "batch sizes change the old module's events, and not the replacement's" {
   trigger = Trigger { detector: small, window_ns: 200, min_sensors: 2 }
   single = run_trial(run, trigger, 1_100_000, BatchSizes { low: 1, high: 1 }, rng)
   larger = run_trial(run, trigger, 1_100_000, BatchSizes { low: 4, high: each(4, 9, 1000) }, rng)
-  expect larger.new_events == single.new_events
-  expect single.old_events == single.new_events
+  expect larger.new_events() == single.new_events()
+  expect single.old_events == single.new_events()
   expect larger.old_events != single.old_events
 }
 
@@ -80,8 +80,7 @@ pub fn model_trial(
   kept = model.kept_pulses(batches, hold_ns)
   new_events = model.events(trigger, seen)
   Trial {
-    new_events,
-    waits: model.waits(new_events, trigger.window_ns, run.clocks(), sent),
+    awaited: model.with_waits(new_events, trigger.window_ns, run.clocks(), sent),
     new_dropped: 0,
     old_events: model.events(trigger, kept),
     old_dropped: seen.size - kept.size,
@@ -104,8 +103,7 @@ fn checked_lossy_trial(seed: u64) -> Trial {
 
   expected = model_trial(run, trigger, hold_ns, sizes, rng)
   trial = run_trial(run, trigger, hold_ns, sizes, rng)
-  expect trial.new_events == expected.new_events
-  expect trial.waits == expected.waits
+  expect trial.awaited == expected.awaited
   expect trial.old_events == expected.old_events
   expect trial.old_dropped == expected.old_dropped
   trial
@@ -116,7 +114,7 @@ test "both builders match the model when the old one drops pulses" (seed: u64) {
 
   // Dropping pulses can shrink or split an event, but it can't make one up, or join two.
   for part in trial.old_events {
-    expect trial.new_events.any(whole => part.pulses.all(pulse => whole.pulses.has(pulse)))
+    expect trial.new_events().any(whole => part.pulses.all(pulse => whole.pulses.has(pulse)))
   }
 }
 
@@ -124,7 +122,7 @@ test "the trials that are compared with the model do lose, split and change even
   var verdicts = Set<Verdict>()
   for seed in 0..10 {
     trial = checked_lossy_trial(u64(seed))
-    verdicts.extend(compare(trial.new_events, trial.old_events).map(finding => finding.verdict))
+    verdicts.extend(compare(trial.new_events(), trial.old_events).map(finding => finding.verdict))
   }
 
   expect verdicts == Set.of([Verdict.same, :lost, :split, :changed])
