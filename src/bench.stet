@@ -36,6 +36,9 @@ pub table BadBatch | description: Str {
   went_backward    | "went backward"
 }
 
+// What's to be done with a hub's batch. An accepted one has had its times corrected.
+type Ruling = accepted(Batch) | refused(BadBatch)
+
 pub type Bench {
   pub readonly clocks: List<Calibration>,
   pub readonly new_builder: Builder,
@@ -45,7 +48,9 @@ pub type Bench {
   pub readonly accepted: ProofOnly<List<RawBatch>> = proof_only([]),
 }
   claim are_pulses_of(@new_builder.received, @accepted)
-  claim @awaited.map(awaited => awaited.event) == @new_builder.emitted()
+  claim events_of(@awaited) == @new_builder.emitted()
+
+spec fn events_of(all: [AwaitedEvent]) -> [Event] { all.map(awaited => awaited.event) }
 
 pub spec fn are_pulses_of(pulses: [Pulse], batches: [RawBatch]) -> Bool {
   pulses.map(pulse => (pulse.sensor, pulse.id))
@@ -72,93 +77,48 @@ pub fn Bench.new(
 
 // The batch has to be from one of the detector's sensors. Fails with a BadBatch if it's refused.
 pub fn Bench.send(edit self, batch: RawBatch) {
-  // A refused batch changes nothing, unless it reports its sensor silent.
-  claim if fails and batch.reached is not none { identical(self, old self) }
-  claim if fails and batch.reached is none {
-    earlier = (old self).new_builder
-    @new_builder.streams() == earlier.streams().with_item_at(batch.sensor, :silent)
-      and @new_builder.promised() == earlier.promised()
-      and @new_builder.kept == earlier.kept
-      and identical(@old_builder, old @old_builder)
-  }
-
-  claim if fails { @accepted == old @accepted and OldBuilder.add never called }
+  // Which batches are refused, and why.
   claim (fails BadBatch.before_the_run) == (correct_batch failed _)
-
-  spec latest = batch.arrival + 1_000_000_000
-  claim every correct_batch returned timed {
-    earlier = (old self).new_builder
-    was_silent = earlier.streams().get(batch.sensor) is some(:silent)
-    is_believed = (if timed.progress is :reached(time) { time <= latest })
-      and every pulse in timed.pulses { pulse.time <= latest }
-
-    succeeds == (is_believed and earlier.accepts(timed))
-      and (fails BadBatch.in_the_future) == not is_believed
-      and (fails BadBatch.already_silent)
-        == (is_believed and was_silent and not earlier.allows_rejoin())
+  claim every correct_batch returned corrected {
+    due = due_refusal((old self).new_builder, corrected, batch.arrival)
+    succeeds == (due is none)
+      and (fails BadBatch.in_the_future) == (due is some(:in_the_future))
+      and (fails BadBatch.already_silent) == (due is some(:already_silent))
   }
 
-  claim @clocks == old @clocks and @new_builder.trigger() == (old self).new_builder.trigger()
-  claim @new_builder.allows_rejoin() == (old self).new_builder.allows_rejoin()
-  claim if succeeds { @accepted == old @accepted + [batch] }
-  claim if succeeds {
-    OldBuilder.add.calls.map(call => (call.args.sensor, call.args.pulses)) == with_pulses([batch])
-  }
+  // What a batch does. These terms are defined at the end of this file.
+  claim if succeeds { @has_accepted(batch, old self) } else { @has_refused(batch, old self) }
+  claim @has_heeded_silence(batch, old self) and have_waited_for(batch, @awaited, old @awaited)
+  claim @shuts_nobody_out_for_long(batch, old self) and @has_settings_of(old self)
 
-  // Only a stream's promise and a pulse's window can shut later pulses out, and no batch puts
-  // either more than a second after its arrival.
-  claim every sensor, time in @new_builder.promised() {
-    time <= latest or (old self).new_builder.promised().get(sensor) == time
-  }
-
-  claim every pulse in @new_builder.kept {
-    pulse.time <= latest or (old self).new_builder.kept.has(pulse)
-  }
-
-  // A report of silence always counts, so no event waits for a sensor that's known to be dead.
-  claim if batch.reached is none { @new_builder.streams().get(batch.sensor) is some(:silent) }
-
-  // The events that come out now waited for this batch.
-  claim every at, awaited in @awaited {
-    if at < (old @awaited).size {
-      awaited == (old @awaited)[at]
-    } else {
-      awaited.wait is :for_batch(sensor, ns)
-        and sensor == batch.sensor
-        and awaited.event.span.end + ns == batch.arrival
-    }
-  }
-
-  // The old module can't take a pulse back, so it only gets what the replacement has accepted.
-  events = correct_and_add(edit @new_builder, @clocks[batch.sensor], batch) catch reason {
-    if batch.reached is none {
-      collect(edit @awaited, @new_builder.silence(batch.sensor), batch)
+  ruling = @judge(batch)
+  events = match ruling {
+    // Both builders get an accepted batch.
+    :accepted(corrected) => {
+      @accepted = proof_only(@accepted + [batch])
+      @old_events.append(add_to_old_module(edit @old_builder, batch))
+      @new_builder.add(corrected) catch _ { panic("the replacement refused an accepted batch") }
     }
 
-    fail reason
+    // Neither gets anything from a refused one, except that its report of silence counts.
+    :refused(_) => if batch.reached is none { @new_builder.silence(batch.sensor) } else { [] }
   }
 
   collect(edit @awaited, events, batch)
-  @accepted = proof_only(@accepted + [batch])
-
-  // The old module has no use for heartbeats, or for reports of silence.
-  if batch.pulses.is_empty() { return }
-  old_events = @old_builder.add(batch.sensor, batch.pulses) catch _ {
-    panic("the old module refused a batch that the replacement accepted")
-  }
-
-  @old_events.append(old_events)
+  if ruling is :refused(reason) { fail reason }
 }
 
-fn correct_and_add(edit new_builder: Builder, clock: Calibration, batch: RawBatch) -> List<Event> {
-  corrected = correct_batch(clock, batch) catch _ { fail BadBatch.before_the_run }
-  if is_in_the_future(corrected, batch.arrival) { fail BadBatch.in_the_future }
-  new_builder.add(corrected) catch refusal {
-    match refusal {
-      :already_silent => fail BadBatch.already_silent
-      :went_backward => fail BadBatch.went_backward
-      :unknown_sensor | :wrong_sensor => panic("a raw batch is from one sensor, which has a clock")
-    }
+fn Bench.judge(self, batch: RawBatch) -> Ruling {
+  corrected = correct_batch(@clocks[batch.sensor], batch) catch _ {
+    return :refused(:before_the_run)
+  }
+
+  if is_in_the_future(corrected, batch.arrival) { return :refused(:in_the_future) }
+  refusal = @new_builder.refusal(corrected) else return :accepted(corrected)
+  match refusal {
+    :already_silent => :refused(:already_silent)
+    :went_backward => :refused(:went_backward)
+    :unknown_sensor | :wrong_sensor => panic("a raw batch is from one sensor, which has a clock")
   }
 }
 
@@ -168,13 +128,18 @@ fn is_in_the_future(batch: Batch, arrival: Time) -> Bool {
     or (batch.progress is :reached(time) and time > latest)
 }
 
+// The old module has no use for heartbeats, or for reports of silence.
+fn add_to_old_module(edit old_builder: OldBuilder, batch: RawBatch) -> List<Event> {
+  if batch.pulses.is_empty() { return [] }
+  old_builder.add(batch.sensor, batch.pulses) catch _ {
+    panic("the old module refused a batch that the replacement accepted")
+  }
+}
+
 // Adds the events that this batch brought out, and how long each waited for it.
 fn collect(edit awaited: List<AwaitedEvent>, take events: List<Event>, batch: RawBatch) {
-  claim awaited
-    == old awaited + (old events).map(event => AwaitedEvent {
-      event,
-      wait: :for_batch(batch.sensor, batch.arrival - event.span.end),
-    })
+  claim events_of(awaited) == events_of(old awaited) + old events
+  claim have_waited_for(batch, awaited, old awaited)
 
   for event in take events {
     wait = Wait.for_batch(batch.sensor, batch.arrival - event.span.end)
@@ -212,4 +177,78 @@ pub fn Bench.finish(take self) -> Trial {
   Bench { old_builder, awaited, old_events, .. } = take self
   old_dropped = old_builder.dropped_pulses()
   Trial { awaited, new_dropped, old_events: old_events + old_builder.finish(), old_dropped }
+}
+
+// The rest of this file is the terms of Bench.send's claims. `earlier` is from before the batch.
+
+// The claims have this limit of their own, so that a slip in `max_lead_ns` can't go unnoticed.
+spec fn a_second_after(arrival: Time) -> Int { arrival + 1_000_000_000 }
+
+// The first reason that fits a batch whose times could be corrected.
+spec fn due_refusal(earlier: Builder, batch: Batch, arrival: Time) -> BadBatch? {
+  is_believed = (if batch.progress is :reached(time) { time <= a_second_after(arrival) })
+    and every pulse in batch.pulses { pulse.time <= a_second_after(arrival) }
+
+  was_silent = earlier.streams().get(batch.sensor) is some(:silent)
+  if not is_believed { return :in_the_future }
+  if was_silent and not earlier.allows_rejoin() { return :already_silent }
+  if earlier.accepts(batch) { none } else { :went_backward }
+}
+
+// Both builders have its pulses. The replacement's follow from Bench's claim about `accepted`.
+spec fn Bench.has_accepted(self, batch: RawBatch, earlier: Bench) -> Bool {
+  @accepted == earlier.accepted + [batch]
+    and OldBuilder.add.calls.map(call => (call.args.sensor, call.args.pulses))
+      == with_pulses([batch])
+}
+
+// Neither builder has its pulses. Unless it reports silence, nothing has changed at all.
+spec fn Bench.has_refused(self, batch: RawBatch, earlier: Bench) -> Bool {
+  @accepted == earlier.accepted
+    and @new_builder.kept == earlier.new_builder.kept
+    and OldBuilder.add never called
+    and identical(@old_builder, earlier.old_builder)
+    and (batch.reached is none or identical(self, earlier))
+}
+
+// A report of silence counts whether or not its batch is refused, so no event waits for a sensor
+// that's known to be dead. It changes no other stream, and no stream's promise.
+spec fn Bench.has_heeded_silence(self, batch: RawBatch, earlier: Bench) -> Bool {
+  if batch.reached is none {
+    batch.sensor < @new_builder.streams().size
+      and @new_builder.streams()
+        == earlier.new_builder.streams().with_item_at(batch.sensor, :silent)
+      and @new_builder.promised() == earlier.new_builder.promised()
+  }
+}
+
+// The events that have just come out waited for this batch, and the others' waits are as they were.
+spec fn have_waited_for(batch: RawBatch, now: [AwaitedEvent], earlier: [AwaitedEvent]) -> Bool {
+  every at, awaited in now {
+    if at < earlier.size {
+      awaited == earlier[at]
+    } else {
+      awaited.wait is :for_batch(sensor, ns)
+        and sensor == batch.sensor
+        and awaited.event.span.end + ns == batch.arrival
+    }
+  }
+}
+
+// Only a stream's promise and a pulse's window can shut later pulses out, and no batch puts either
+// more than a second after its arrival.
+spec fn Bench.shuts_nobody_out_for_long(self, batch: RawBatch, earlier: Bench) -> Bool {
+  latest = a_second_after(batch.arrival)
+  every sensor, time in @new_builder.promised() {
+    time <= latest or earlier.new_builder.promised().get(sensor) == time
+  }
+    and every pulse in @new_builder.kept {
+      pulse.time <= latest or earlier.new_builder.kept.has(pulse)
+    }
+}
+
+spec fn Bench.has_settings_of(self, earlier: Bench) -> Bool {
+  @clocks == earlier.clocks
+    and @new_builder.trigger() == earlier.new_builder.trigger()
+    and @new_builder.allows_rejoin() == earlier.new_builder.allows_rejoin()
 }

@@ -97,6 +97,9 @@ pub fn Builder.new(trigger: Trigger, allows_rejoin: Bool = false) -> Builder {
   Builder { merging, grouping: Grouper(trigger) }
 }
 
+// Says why `add` would refuse this batch, if it would.
+pub fn Builder.refusal(self, batch: Batch) -> Refusal? { @merging.refusal(batch) }
+
 // Returns the events that this batch completes. It fails with a merger.Refusal if the batch doesn't
 // follow its stream's last one.
 pub fn Builder.add(edit self, batch: Batch) -> List<Event> {

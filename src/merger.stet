@@ -117,6 +117,15 @@ pub fn Merger.new(sensor_count: Size, allows_rejoin: Bool = false) -> Merger {
   Merger { allows_rejoin, streams, promised, horizon, waiting: Heap(), sightings }
 }
 
+// Returns the first thing that's wrong with this batch, or none if it would be accepted.
+pub fn Merger.refusal(self, batch: Batch) -> Refusal? {
+  stream = @streams.get(batch.sensor) else return :unknown_sensor
+  if stream is :silent and not @allows_rejoin { return :already_silent }
+  if batch.pulses.any(pulse => pulse.sensor != batch.sensor) { return :wrong_sensor }
+  if not batch.is_from(@promised[batch.sensor]) { return :went_backward }
+  none
+}
+
 // Nothing waits for a silent stream, so one that rejoins may be behind a closed window. Its pulses
 // from before `closed_until` are dropped, and this returns how many.
 pub fn Merger.add(edit self, batch: Batch) -> Size {
@@ -139,10 +148,7 @@ pub fn Merger.add(edit self, batch: Batch) -> Size {
       old @promised
     }
 
-  before = @streams.get(batch.sensor) else fail Refusal.unknown_sensor
-  if before is :silent and not @allows_rejoin { fail Refusal.already_silent }
-  if batch.pulses.any(pulse => pulse.sensor != batch.sensor) { fail Refusal.wrong_sensor }
-  if not batch.is_from(@promised[batch.sensor]) { fail Refusal.went_backward }
+  if @refusal(batch) is some(reason) { fail reason }
 
   queue_unless_late(edit @waiting, batch.pulses, @closed_until)
   @streams[batch.sensor] = batch.progress.at_least(@closed_until)
