@@ -1,6 +1,6 @@
 // Sends the same batches to the old module and to its replacement.
 import random { Rng }
-import ./bench { Bench, Trial, are_pulses_of }
+import ./bench { Bench, Trial, are_pulses_of, with_pulses }
 import ./builder { Builder }
 import ./coincidence { Trigger }
 import ./delivery { BatchSizes, Delivery }
@@ -43,7 +43,7 @@ pub fn run_trial(run: Run, trigger: Trigger, hold_ns: Time, sizes: BatchSizes, r
 
   // The old module gets the same pulses, in the same batches.
   claim OldBuilder.add.calls.map(call => (call.args.sensor, call.args.pulses))
-    == delivered().filter(batch => batch.pulses.size > 0).map(batch => (batch.sensor, batch.pulses))
+    == with_pulses(delivered())
 
   claim before OldBuilder.open(old_trigger, old_hold_ns, old_clocks) {
     old_trigger == trigger
@@ -57,9 +57,7 @@ pub fn run_trial(run: Run, trigger: Trigger, hold_ns: Time, sizes: BatchSizes, r
     invariant builders.accepted == delivered()
     invariant Builder.add.calls.size == delivered().size
     invariant OldBuilder.add.calls.map(call => (call.args.sensor, call.args.pulses))
-      == delivered()
-        .filter(batch => batch.pulses.size > 0)
-        .map(batch => (batch.sensor, batch.pulses))
+      == with_pulses(delivered())
 
     builders.send(batch) catch _ { panic("the simulation sent a batch that a builder refused") }
   }
