@@ -13,12 +13,47 @@ fn run_with(arguments: Str) -> u8 {
   main()
 }
 
+fn replay_text(text: Str, arguments: Str = "") -> u8 {
+  Fs.files["run.txt"] = copy text.bytes
+  run_with("--replay run.txt {arguments}")
+}
+
+// A recording's lines before its batches, for one string whose clocks start together and don't
+// drift. So with three levels, the first batch is on line 5.
+fn one_string(levels: Size = 3, zero: Int = 0) -> Text {
+  "detector 1 {levels}\n" + List.filled_by(levels, level => "clock 0:{level} {zero} 0\n").join("")
+}
+
+fn replay_batches(batches: Str, arguments: Str = "", levels: Size = 3, zero: Int = 0) -> u8 {
+  replay_text("{one_string(levels, zero)}{batches}\nend", arguments)
+}
+
+// What README.md's first example prints about its run, and about its batches of 6.
+const example_heading = """
+  Simulated 7,971 pulses on 320 sensors.
+  Late strings: 4 8 9
+  Silent sensors: 3:1 11:3 11:14 13:19
+  """
+
+const example_findings = """
+    replacement: 6 events
+    old module:  6 events, 399 late pulses dropped
+    3 same, 1 lost, 1 split, 1 changed, 0 extra
+    changed: 22,552,753 to 22,553,555 ns, 15 pulses
+      old event 22,552,878 to 22,553,555 ns
+      missing 4:13+0 4:14+8
+    lost: 24,825,666 to 24,825,966 ns, 3 pulses
+      missing 9:9+0 5:7+64 5:8+141
+    split: 38,934,612 to 38,936,182 ns, 28 pulses
+      old event 38,934,612 to 38,935,784 ns
+      old event 38,935,804 to 38,936,182 ns
+      missing 9:14+1060 9:14+1185
+  """
+
 test "the README's example" {
   expect run_with("--seed 38 --duration 50ms --batch 1 --batch 6") == 0
   expect Stdout.out == """
-    Simulated 7,971 pulses on 320 sensors.
-    Late strings: 4 8 9
-    Silent sensors: 3:1 11:3 11:14 13:19
+    {example_heading}
 
     Batches of 1
       replacement: 6 events
@@ -26,18 +61,7 @@ test "the README's example" {
       6 same, 0 lost, 0 split, 0 changed, 0 extra
 
     Batches of 6
-      replacement: 6 events
-      old module:  6 events, 399 late pulses dropped
-      3 same, 1 lost, 1 split, 1 changed, 0 extra
-      changed: 22,552,753 to 22,553,555 ns, 15 pulses
-        old event 22,552,878 to 22,553,555 ns
-        missing 4:13+0 4:14+8
-      lost: 24,825,666 to 24,825,966 ns, 3 pulses
-        missing 9:9+0 5:7+64 5:8+141
-      split: 38,934,612 to 38,936,182 ns, 28 pulses
-        old event 38,934,612 to 38,935,784 ns
-        old event 38,935,804 to 38,936,182 ns
-        missing 9:14+1060 9:14+1185
+    {example_findings}
 
     """
 }
@@ -144,11 +168,6 @@ test "the command panics if the old module uses a pulse twice" {
   expect panic_message(() => { _ = main() }) == "a pulse was put in events twice"
 }
 
-fn replay_text(text: Str, arguments: Str = "") -> u8 {
-  Fs.files["run.txt"] = copy text.bytes
-  run_with("--replay run.txt {arguments}")
-}
-
 test "a recording's late batch loses the old module an event" {
   text = """
     # 0:2 arrives late
@@ -179,19 +198,14 @@ test "a recording's late batch loses the old module an event" {
 }
 
 test "a replay's events wait for a heartbeat, a report of silence and the run's end" {
-  text = """
-    detector 1 3
-    clock 0:0 0 0
-    clock 0:1 0 0
-    clock 0:2 0 0
+  batches = """
     batch 6000 0:1 208 5 81 201
     batch 6000 0:0 208 4 4 80 200
     batch 7000 0:2 12
     batch 8000 0:2 13
     batch 20000 0:2 silent
-    end
     """
-  expect replay_text(text, "--window-ns 100 --min-sensors 2 --events") == 0
+  expect replay_batches(batches, "--window-ns 100 --min-sensors 2 --events") == 0
   expect Stdout.out == """
     Replayed 7 pulses in 5 batches on 3 sensors.
     Silent sensors: 0:2
@@ -212,11 +226,7 @@ test "a replay's events wait for a heartbeat, a report of silence and the run's 
 }
 
 test "a replay lists each bad batch, and goes on without it" {
-  text = """
-    detector 1 3
-    clock 0:0 100 0
-    clock 0:1 100 0
-    clock 0:2 100 0
+  batches = """
     # a hub misbehaves
     batch 1000 0:0 120 104
     batch 2000 0:0 120 104
@@ -226,9 +236,8 @@ test "a replay lists each bad batch, and goes on without it" {
     batch 6000 0:2 50
     batch 7000 0:0 119 8000
     batch 9000 0:1 130 105
-    end
     """
-  expect replay_text(text, "--hold 1us --events") == 0
+  expect replay_batches(batches, "--hold 1us --events", zero: 100) == 0
   expect Stdout.out == """
     Replayed 3 pulses in 3 batches on 3 sensors.
     Silent sensors: 0:2
@@ -249,8 +258,6 @@ test "a replay lists each bad batch, and goes on without it" {
     """
 }
 
-const three_clocks = "detector 1 3\nclock 0:0 0 0\nclock 0:1 0 0\nclock 0:2 0 0\n"
-
 test "a replay's nouns are singular only for 1" {
   (batches, counts) = each(("", "0 pulses in 0 batches"), ("batch 0 0:0 0 0", "1 pulse in 1 batch"))
   expect replay_text("detector 1 1\nclock 0:0 0 0\n{batches}\nend") == 0
@@ -259,7 +266,7 @@ test "a replay's nouns are singular only for 1" {
 
 test "silent sensors are in order, and a count has commas but a line number doesn't" {
   batches = "batch 0 0:2 silent\n" + "batch 0 0:0 silent\n".repeat(1001)
-  expect replay_text("{three_clocks}{batches}end") == 0
+  expect replay_text("{one_string()}{batches}end") == 0
   expect Stdout.out.starts_with(
     "Replayed 0 pulses in 2 batches on 3 sensors.\nSilent sensors: 0:0 0:2\nRefused batches: 1,000\n"
   )
@@ -271,7 +278,7 @@ test "a malformed recording gives no report, and its file and fault are named" {
     ("batch 1999 0:1 40 5\nend\n", "line 6: it arrives before the last batch"),
     ("", "ends too soon: missing `end`"),
   )
-  expect replay_text("{three_clocks}batch 2000 0:0 40 4\n{rest}") == 2
+  expect replay_text("{one_string()}batch 2000 0:0 40 4\n{rest}") == 2
   expect Stdout.out.is_empty() and Log.lines == ["flashes: run.txt: {message}"]
 }
 
@@ -294,24 +301,13 @@ test "a replay refuses a simulation's options by name, even with their default v
     ("--delay", "8ms"),
     ("--silent-sensors", "999"),
   )
-  expect replay_text("{three_clocks}end\n", option + each(" ", "=") + value) == 2
+  expect replay_text("{one_string()}end\n", option + each(" ", "=") + value) == 2
   expect Stdout.out.is_empty() and Log.lines[0].contains("{option} can't be used with --replay")
 }
 
 test "a saved trial's replay repeats its lines, waits included" {
   lines = """
-      replacement: 6 events
-      old module:  6 events, 399 late pulses dropped
-      3 same, 1 lost, 1 split, 1 changed, 0 extra
-      changed: 22,552,753 to 22,553,555 ns, 15 pulses
-        old event 22,552,878 to 22,553,555 ns
-        missing 4:13+0 4:14+8
-      lost: 24,825,666 to 24,825,966 ns, 3 pulses
-        missing 9:9+0 5:7+64 5:8+141
-      split: 38,934,612 to 38,936,182 ns, 28 pulses
-        old event 38,934,612 to 38,935,784 ns
-        old event 38,935,804 to 38,936,182 ns
-        missing 9:14+1060 9:14+1185
+    {example_findings}
       event: 4,106,599 to 4,107,167 ns, 7 pulses, waited 19,356,369 ns for 13:19
         15:15+0 15:14+44 15:15+100 15:17+218 15:17+268 15:18+276 15:19+326
       event: 22,552,753 to 22,553,555 ns, 15 pulses, waited 12,984,614 ns for 9:14
@@ -328,9 +324,7 @@ test "a saved trial's replay repeats its lines, waits included" {
     """
   expect run_with("--seed 38 --duration 50ms --batch 6 --save saved.txt --events") == 0
   expect Stdout.out == """
-    Simulated 7,971 pulses on 320 sensors.
-    Late strings: 4 8 9
-    Silent sensors: 3:1 11:3 11:14 13:19
+    {example_heading}
 
     Batches of 6
     {lines}
@@ -361,21 +355,18 @@ test "a save that fills the disk gives no report, and leaves the earlier file" {
   expect Fs.files.size == 1 and Fs.files["saved.txt"] == "earlier".bytes
 }
 
+// 0:2 falls silent, and returns with the third pulse of an event.
+const one_return = """
+  batch 1000 0:2 silent
+  batch 2000 0:0 40
+  batch 2000 0:1 40
+  batch 6000 0:2 200 102
+  batch 7000 0:0 200 100
+  batch 8000 0:1 200 101
+  """
+
 test "with --rejoin, a returning sensor's pulses go to both builders" {
-  text = """
-    detector 1 3
-    clock 0:0 0 0
-    clock 0:1 0 0
-    clock 0:2 0 0
-    batch 1000 0:2 silent
-    batch 2000 0:0 40
-    batch 2000 0:1 40
-    batch 6000 0:2 200 102
-    batch 7000 0:0 200 100
-    batch 8000 0:1 200 101
-    end
-    """
-  expect replay_text(text, "--rejoin --events") == 0
+  expect replay_batches(one_return, "--rejoin --events") == 0
   expect Stdout.out == """
     Replayed 3 pulses in 6 batches on 3 sensors.
     Silent sensors: none
@@ -392,20 +383,7 @@ test "with --rejoin, a returning sensor's pulses go to both builders" {
 }
 
 test "without --rejoin, a returning sensor is refused" {
-  text = """
-    detector 1 3
-    clock 0:0 0 0
-    clock 0:1 0 0
-    clock 0:2 0 0
-    batch 1000 0:2 silent
-    batch 2000 0:0 40
-    batch 2000 0:1 40
-    batch 6000 0:2 200 102
-    batch 7000 0:0 200 100
-    batch 8000 0:1 200 101
-    end
-    """
-  expect replay_text(text) == 0
+  expect replay_batches(one_return) == 0
   expect Stdout.out == """
     Replayed 2 pulses in 5 batches on 3 sensors.
     Silent sensors: 0:2
@@ -421,11 +399,7 @@ test "without --rejoin, a returning sensor is refused" {
 }
 
 test "a sensor may rejoin again and again, and waits name it" {
-  text = """
-    detector 1 3
-    clock 0:0 0 0
-    clock 0:1 0 0
-    clock 0:2 0 0
+  batches = """
     batch 500 0:2 silent
     batch 2000 0:0 40 4
     batch 2000 0:1 40 5
@@ -437,9 +411,8 @@ test "a sensor may rejoin again and again, and waits name it" {
     batch 13000 0:2 240
     batch 14000 0:0 400 300
     batch 14000 0:1 400 301
-    end
     """
-  expect replay_text(text, "--rejoin --min-sensors 2 --events") == 0
+  expect replay_batches(batches, "--rejoin --min-sensors 2 --events") == 0
   expect Stdout.out == """
     Replayed 8 pulses in 11 batches on 3 sensors.
     Silent sensors: none
@@ -462,11 +435,7 @@ test "a sensor may rejoin again and again, and waits name it" {
 }
 
 test "a returning batch that's refused leaves its sensor silent" {
-  text = """
-    detector 1 3
-    clock 0:0 100 0
-    clock 0:1 100 0
-    clock 0:2 100 0
+  batches = """
     batch 3000 0:2 200
     batch 4000 0:2 silent
     batch 5000 0:2 300 99
@@ -474,9 +443,8 @@ test "a returning batch that's refused leaves its sensor silent" {
     batch 7000 0:2 199
     batch 9000 0:0 400 320
     batch 9500 0:1 400 321
-    end
     """
-  expect replay_text(text, "--rejoin --min-sensors 2 --events") == 0
+  expect replay_batches(batches, "--rejoin --min-sensors 2 --events", zero: 100) == 0
   expect Stdout.out == """
     Replayed 2 pulses in 4 batches on 3 sensors.
     Silent sensors: 0:2
@@ -496,20 +464,15 @@ test "a returning batch that's refused leaves its sensor silent" {
 }
 
 test "a sensor may rejoin after a refusal, right at its last promise" {
-  text = """
-    detector 1 3
-    clock 0:0 100 0
-    clock 0:1 100 0
-    clock 0:2 100 0
+  batches = """
     batch 3000 0:2 200
     batch 4000 0:2 silent
     batch 5000 0:2 300 199
     batch 6000 0:2 300 200
     batch 7000 0:0 300 201
     batch 8000 0:1 silent 202
-    end
     """
-  expect replay_text(text, "--rejoin") == 0
+  expect replay_batches(batches, "--rejoin", zero: 100) == 0
   expect Stdout.out == """
     Replayed 3 pulses in 5 batches on 3 sensors.
     Silent sensors: 0:1
@@ -525,19 +488,14 @@ test "a sensor may rejoin after a refusal, right at its last promise" {
 }
 
 test "a returning batch that says `silent` counts, and its sensor stays silent" {
-  text = """
-    detector 1 3
-    clock 0:0 0 0
-    clock 0:1 0 0
-    clock 0:2 0 0
+  batches = """
     batch 1000 0:2 silent
     batch 1500 0:2 silent
     batch 3000 0:2 silent 102
     batch 6000 0:0 200 100
     batch 7000 0:1 200 101
-    end
     """
-  expect replay_text(text, "--rejoin --events") == 0
+  expect replay_batches(batches, "--rejoin --events") == 0
   expect Stdout.out == """
     Replayed 3 pulses in 5 batches on 3 sensors.
     Silent sensors: 0:2
@@ -554,19 +512,14 @@ test "a returning batch that says `silent` counts, and its sensor stays silent" 
 }
 
 test "the old module may drop a returning pulse as late" {
-  text = """
-    detector 1 3
-    clock 0:0 0 0
-    clock 0:1 0 0
-    clock 0:2 0 0
+  batches = """
     batch 1000 0:2 silent
     batch 2000 0:1 40
     batch 11000 0:0 400 100 399
     batch 12000 0:2 400 102
     batch 13000 0:1 400
-    end
     """
-  expect replay_text(text, "--rejoin --min-sensors 2 --hold 1us") == 0
+  expect replay_batches(batches, "--rejoin --min-sensors 2 --hold 1us") == 0
   expect Stdout.out == """
     Replayed 3 pulses in 5 batches on 3 sensors.
     Silent sensors: none
@@ -583,17 +536,13 @@ test "the old module may drop a returning pulse as late" {
 }
 
 test "a returning pulse is late for an event that's out, but not because every sensor was silent" {
-  text = """
-    detector 1 2
-    clock 0:0 0 0
-    clock 0:1 0 0
+  batches = """
     batch 1000 0:1 silent
     batch 3000 0:0 silent 100
     batch 4000 0:1 113 112
     batch 5000 0:1 200 113
-    end
     """
-  expect replay_text(text, "--rejoin --min-sensors 1 --events") == 0
+  expect replay_batches(batches, "--rejoin --min-sensors 1 --events", levels: 2) == 0
   expect Stdout.out == """
     Replayed 3 pulses in 4 batches on 2 sensors.
     Silent sensors: 0:0
@@ -623,25 +572,20 @@ test "--rejoin needs --replay" {
 }
 
 test "--rejoin takes no value" {
-  expect replay_text("{three_clocks}end\n", each("--rejoin=true", "--rejoin true")) == 2
+  expect replay_text("{one_string()}end\n", each("--rejoin=true", "--rejoin true")) == 2
   expect Stdout.out.is_empty()
 }
 
 test "a returning batch loses only its late pulse, and only in the replacement" {
-  text = """
-    detector 1 3
-    clock 0:0 0 0
-    clock 0:1 0 0
-    clock 0:2 0 0
+  batches = """
     batch 0 0:2 silent
     batch 2000 0:0 40 4
     batch 2000 0:1 40
     batch 6000 0:2 200 10 102
     batch 7000 0:0 200 100
     batch 7000 0:1 200 101
-    end
     """
-  expect replay_text(text, "--rejoin --events") == 0
+  expect replay_batches(batches, "--rejoin --events") == 0
   expect Stdout.out == """
     Replayed 5 pulses in 6 batches on 3 sensors.
     Silent sensors: none
@@ -658,11 +602,7 @@ test "a returning batch loses only its late pulse, and only in the replacement" 
 }
 
 test "batches after a return lose their late pulses too, and go backward by what was really given" {
-  text = """
-    detector 1 3
-    clock 0:0 0 0
-    clock 0:1 0 0
-    clock 0:2 0 0
+  batches = """
     batch 0 0:2 silent
     batch 2000 0:0 40 4
     batch 2000 0:1 40 28
@@ -672,9 +612,8 @@ test "batches after a return lose their late pulses too, and go backward by what
     batch 4000 0:1 160
     batch 5000 0:2 20 16 17
     batch 9000 0:2 160 102
-    end
     """
-  expect replay_text(text, "--rejoin --min-sensors 2 --events") == 0
+  expect replay_batches(batches, "--rejoin --min-sensors 2 --events") == 0
   expect Stdout.out == """
     Replayed 6 pulses in 8 batches on 3 sensors.
     Silent sensors: none
@@ -697,20 +636,15 @@ test "batches after a return lose their late pulses too, and go backward by what
 }
 
 test "streams that return behind the last closed window are level, just after its end" {
-  text = """
-    detector 1 3
-    clock 0:0 0 0
-    clock 0:1 0 0
-    clock 0:2 0 0
+  batches = """
     batch 1000 0:0 silent 4
     batch 1000 0:1 silent 5
     batch 1000 0:2 silent
     batch 3000 0:1 10 101
     batch 3000 0:0 12 100
     batch 3000 0:2 silent 6 7 102
-    end
     """
-  expect replay_text(text, "--rejoin --events") == 0
+  expect replay_batches(batches, "--rejoin --events") == 0
   expect Stdout.out == """
     Replayed 7 pulses in 6 batches on 3 sensors.
     Silent sensors: 0:2
@@ -728,20 +662,15 @@ test "streams that return behind the last closed window are level, just after it
 }
 
 test "a pulse or REACHED more than a second after its batch's arrival is refused" {
-  text = """
-    detector 1 3
-    clock 0:0 0 0
-    clock 0:1 0 0
-    clock 0:2 0 0
+  batches = """
     batch 1000 0:0 4000000000
     batch 1000 0:1 40 40000041
     batch 6000 0:2 200 102
     batch 7000 0:0 200 100
     batch 7999 0:1 40000320 101
     batch 8000 0:1 40000320 101
-    end
     """
-  expect replay_text(text, "--events") == 0
+  expect replay_batches(batches, "--events") == 0
   expect Stdout.out == """
     Replayed 3 pulses in 3 batches on 3 sensors.
     Silent sensors: none
@@ -761,11 +690,7 @@ test "a pulse or REACHED more than a second after its batch's arrival is refused
 }
 
 test "a pulse far in the future keeps no sensor out" {
-  text = """
-    detector 1 3
-    clock 0:0 0 0
-    clock 0:1 0 0
-    clock 0:2 0 0
+  batches = """
     batch 1000 0:0 40 4000000000
     batch 2000 0:0 silent
     batch 2000 0:1 silent
@@ -775,9 +700,8 @@ test "a pulse far in the future keeps no sensor out" {
     batch 6000 0:2 200 102
     batch 7000 0:0 200 100
     batch 7000 0:1 200 101
-    end
     """
-  expect replay_text(text, "--rejoin --events") == 0
+  expect replay_batches(batches, "--rejoin --events") == 0
   expect Stdout.out == """
     Replayed 3 pulses in 8 batches on 3 sensors.
     Silent sensors: none
@@ -795,20 +719,14 @@ test "a pulse far in the future keeps no sensor out" {
 }
 
 test "a report of silence counts even if its batch repeats a pulse" {
-  text = """
-    detector 1 4
-    clock 0:0 0 0
-    clock 0:1 0 0
-    clock 0:2 0 0
-    clock 0:3 0 0
+  batches = """
     batch 1000 0:3 20 4
     batch 6000 0:0 200 100
     batch 6000 0:1 200 101
     batch 6000 0:2 200 102
     batch 9000 0:3 silent 4 103
-    end
     """
-  expect replay_text(text, "--events") == 0
+  expect replay_batches(batches, "--events", levels: 4) == 0
   expect Stdout.out == """
     Replayed 4 pulses in 4 batches on 4 sensors.
     Silent sensors: 0:3
@@ -826,13 +744,7 @@ test "a report of silence counts even if its batch repeats a pulse" {
 }
 
 test "a report of silence counts whatever the reason for refusing its batch" {
-  text = """
-    detector 1 5
-    clock 0:0 100 0
-    clock 0:1 100 0
-    clock 0:2 100 0
-    clock 0:3 100 0
-    clock 0:4 100 0
+  batches = """
     batch 1000 0:3 silent 4000000000 99
     batch 2000 0:4 silent 4000000000
     batch 3000 0:3 4000000000
@@ -840,9 +752,8 @@ test "a report of silence counts whatever the reason for refusing its batch" {
     batch 6000 0:0 300 200
     batch 6000 0:1 300 201
     batch 6000 0:2 300 202
-    end
     """
-  expect replay_text(text, "--events") == 0
+  expect replay_batches(batches, "--events", levels: 5, zero: 100) == 0
   expect Stdout.out == """
     Replayed 3 pulses in 3 batches on 5 sensors.
     Silent sensors: 0:3 0:4
