@@ -17,6 +17,18 @@ test "an option that's out of range is refused by name" {
   expect Stdout.out.is_empty() and Log.lines.any(line => line.contains(option))
 }
 
+test "of several things that are wrong with a simulation, the first is named" {
+  (arguments, message) = each(
+    ("--rejoin --width 1 --levels 1 --save saved.txt", "--rejoin needs --replay"),
+    ("--width 1 --levels 1 --save saved.txt", "--late-strings is more than the detector has"),
+    ("--width 1", "--late-strings is more than the detector has"),
+    ("--silent-sensors 321 --save saved.txt", "--silent-sensors is more than the detector has"),
+    ("--save saved.txt", "--save needs exactly one --batch"),
+  )
+  expect run_with(arguments) == 2
+  expect Stdout.out.is_empty() and Log.lines == ["flashes: {message} (see --help)"]
+}
+
 test "a save needs exactly one batch size" {
   expect run_with("--save saved.txt " + each("", "--batch 1 --batch 1")) == 2
   expect Stdout.out.is_empty() and Log.lines[0].contains("--save needs exactly one --batch")
@@ -49,4 +61,10 @@ test "a replay refuses a simulation's options by name, even with their default v
   )
   expect replay_text("{one_string()}end\n", option + each(" ", "=") + value) == 2
   expect Stdout.out.is_empty() and Log.lines[0].contains("{option} can't be used with --replay")
+}
+
+test "a replay refuses --width even if it's the recording's own" {
+  expect replay_text("{one_string(levels: 1)}end\n", "--width 1") == 2
+  expect Stdout.out.is_empty()
+  expect Log.lines == ["flashes: --width can't be used with --replay (see --help)"]
 }

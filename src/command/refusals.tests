@@ -36,6 +36,39 @@ test "a replay lists each bad batch, and goes on without it" {
     """
 }
 
+test "a repeated batch is kept twice, and a wrapped clock holds events up until it's silent" {
+  text = """
+    detector 1 3
+    clock 0:0 0 0
+    clock 0:1 0 0
+    clock 0:2 281474976710646 0
+    batch 200 0:2 281474976710654
+    batch 2500 0:0 100 100
+    batch 2500 0:0 100 100
+    batch 6000 0:0 200
+    batch 6000 0:1 200 101
+    batch 6000 0:2 190 92
+    batch 20000 0:2 silent
+    end
+
+    """
+  expect replay_text(text, "--min-sensors 2 --events") == 0
+  expect Stdout.out == """
+    Replayed 3 pulses in 6 batches on 3 sensors.
+    Silent sensors: 0:2
+    Refused batches: 1
+      line 10: 0:2 before the run
+
+    Recorded batches
+      replacement: 1 event
+      old module:  1 event, 0 late pulses dropped
+      1 same, 0 lost, 0 split, 0 changed, 0 extra
+      event: 2,500 to 2,800 ns, 3 pulses, waited 17,200 ns for 0:2
+        0:0+0 0:0+0 0:1+25
+
+    """
+}
+
 test "a pulse or REACHED more than a second after its batch's arrival is refused" {
   batches = """
     batch 1000 0:0 4000000000

@@ -1,5 +1,5 @@
 // Sensors that fall silent and return.
-import ../main { replay_batches }
+import ../main { replay_batches, replay_text }
 
 with main
 
@@ -295,6 +295,34 @@ test "streams that return behind the last closed window are level, just after it
       extra: 100 to 400 ns, 4 pulses
       event: 2,500 to 2,800 ns, 3 pulses, waited until the end for 0:0
         0:0+0 0:1+25 0:2+50
+
+    """
+}
+
+test "a sensor may return at the latest time, behind the longest window" {
+  text = """
+    detector 1 2
+    clock 0:0 0 1000000
+    clock 0:1 0 0
+    batch 9007199254740991 0:0 silent 281474976710655
+    batch 9007199254740991 0:1 silent
+    batch 9007199254740991 0:1 5 0 281474976710655
+    batch 9007199254740991 0:0 281474976710655
+    end
+
+    """
+  expect replay_text(text, "--rejoin --min-sensors 1 --window-ns 9007199254740991 --events") == 0
+  expect Stdout.out == """
+    Replayed 3 pulses in 4 batches on 2 sensors.
+    Silent sensors: none
+    Refused batches: 0
+
+    Recorded batches
+      replacement: 1 event, 2 late pulses dropped
+      old module:  1 event, 2 late pulses dropped
+      1 same, 0 lost, 0 split, 0 changed, 0 extra
+      event: 7,043,911,292,184,141 to 16,051,110,546,925,132 ns, 1 pulse, waited -7,043,911,292,184,141 ns for 0:1
+        0:0+0
 
     """
 }

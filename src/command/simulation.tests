@@ -1,6 +1,6 @@
 // What the command prints for a simulated run.
 import random
-import ../main { run_with }
+import ../main { example_heading, run_with }
 import ../coincidence { Trigger }
 import ../delivery { BatchSizes }
 import ../detector { Detector }
@@ -10,6 +10,37 @@ import ../simulation { Faults, Run }
 import ../trial { model_trial }
 
 with main
+
+test "with no --batch, there are trials of 1, 4 and 1-16" {
+  expect run_with("--seed 38 --duration 50ms") == 0
+  expect Stdout.out == """
+    {example_heading}
+
+    Batches of 1
+      replacement: 6 events
+      old module:  6 events, 0 late pulses dropped
+      6 same, 0 lost, 0 split, 0 changed, 0 extra
+
+    Batches of 4
+      replacement: 6 events
+      old module:  6 events, 104 late pulses dropped
+      6 same, 0 lost, 0 split, 0 changed, 0 extra
+
+    Batches of 1-16
+      replacement: 6 events
+      old module:  5 events, 771 late pulses dropped
+      3 same, 1 lost, 0 split, 2 changed, 0 extra
+      changed: 22,552,753 to 22,553,555 ns, 15 pulses
+        old event 22,552,978 to 22,553,555 ns
+        missing 4:13+0 4:14+8 4:13+125 4:13+125
+      lost: 24,825,666 to 24,825,966 ns, 3 pulses
+        missing 9:9+0 5:7+64 5:8+141
+      changed: 38,934,612 to 38,936,182 ns, 28 pulses
+        old event 38,934,612 to 38,935,760 ns
+        missing 9:13+892 9:14+1060 9:14+1185 9:13+1192 9:15+1270 9:13+1317 8:15+1371
+
+    """
+}
 
 test "a trial is the same whichever others come before it" {
   expect run_with("--duration 30ms --batch 1-16") == 0
