@@ -122,10 +122,8 @@ fn check_old_builder(step_ticks: Int, take rng: Rng) {
   })
 
   sent = unruly_batches(clocks, step_ticks, edit rng)
-  batches = sent.map(
-    ((sensor, pulses)) => pulses.map(pulse => model.corrected(clocks[sensor], sensor, pulse))
-  )
-  kept = model.kept_pulses(batches, hold_ns)
+  batches = sent.map(((sensor, pulses)) => model.corrected_pulses(clocks[sensor], sensor, pulses))
+  kept = model.kept_by_old_module(batches, hold_ns)
   expected = model.events(trigger, kept)
 
   var builder = OldBuilder.open(trigger, hold_ns, clocks), events = List<Event>(), newest = 0

@@ -1,14 +1,17 @@
 // Slow, plain versions of the rules in README.md. They call none of the code that they check.
-import ./bench { AwaitedEvent, Wait }
+import ./bench { AwaitedEvent, Trial, Wait }
 import ./coincidence { Trigger }
 import ./detector { Detector }
 import ./grouper { Event }
 import ./readout { Calibration, RawBatch, RawPulse }
 import ./timeline { Pulse, Span }
 
-pub fn corrected(clock: Calibration, sensor: Int, pulse: RawPulse) -> Pulse {
-  time = i128(pulse.ticks - clock.zero) * 25 * (1_000_000_000 + clock.drift_ppb) / 1_000_000_000
-  Pulse { time: Int(time), sensor, id: pulse.id }
+pub fn corrected_time(clock: Calibration, ticks: Int) -> Int {
+  Int(i128(ticks - clock.zero) * 25 * (1_000_000_000 + clock.drift_ppb) / 1_000_000_000)
+}
+
+pub fn corrected_pulses(clock: Calibration, sensor: Int, pulses: [RawPulse]) -> List<Pulse> {
+  pulses.map(pulse => Pulse { time: corrected_time(clock, pulse.ticks), sensor, id: pulse.id })
 }
 
 fn are_neighbors(detector: Detector, a: Int, b: Int) -> Bool {
@@ -46,7 +49,7 @@ pub fn events(trigger: Trigger, pulses: [Pulse]) -> List<Event> {
 }
 
 // The old module keeps a pulse unless an earlier batch had one that's more than the hold newer.
-pub fn kept_pulses(batches: [List<Pulse>], hold_ns: Int) -> List<Pulse> {
+pub fn kept_by_old_module(batches: [List<Pulse>], hold_ns: Int) -> List<Pulse> {
   var kept = List<Pulse>(), newest = 0
   for batch in batches {
     kept.append(batch.filter(pulse => newest - pulse.time <= hold_ns))
@@ -61,7 +64,7 @@ pub data Streams {
   window: Int,
   clocks: List<Calibration>,
   active: Map<Int, Int>,  // how far each active stream counts as having come
-  kept: List<Pulse> = [],
+  kept_by_replacement: List<Pulse> = [],
   last_closed_end: Int = -1,
 }
 
@@ -72,16 +75,16 @@ pub fn Streams.new(window: Int, clocks: [Calibration]) -> Streams {
 
 pub fn Streams.accept(edit self, batch: RawBatch) {
   clock = @clocks[batch.sensor]
-  pulses = batch.pulses.map(pulse => corrected(clock, batch.sensor, pulse))
-  @kept.append(pulses.filter(pulse => pulse.time > @last_closed_end))
+  pulses = corrected_pulses(clock, batch.sensor, batch.pulses)
+  @kept_by_replacement.append(pulses.filter(pulse => pulse.time > @last_closed_end))
   if batch.reached is some(ticks) {
-    time = corrected(clock, batch.sensor, RawPulse { ticks, id: 0 }).time
+    time = corrected_time(clock, ticks)
     @active[batch.sensor] = if time <= @last_closed_end { @last_closed_end + 1 } else { time }
   } else {
     @active.retain((other, _) => other != batch.sensor)
   }
 
-  for end in @kept.map(pulse => pulse.time + @window) {
+  for end in @kept_by_replacement.map(pulse => pulse.time + @window) {
     if end > @last_closed_end and @have_passed(end) { @last_closed_end = end }
   }
 }
@@ -90,7 +93,7 @@ fn Streams.have_passed(self, time: Int) -> Bool { @active.all((_, reached) => ti
 
 // An event comes out once its pulses are in, and every active stream is more than a window past its
 // end.
-pub fn with_waits(
+fn with_waits(
   all_events: [Event],
   window: Int,
   clocks: [Calibration],
@@ -101,7 +104,7 @@ pub fn with_waits(
     streams.accept(batch)
     while all_events.get(found.size) is some(event)
         and streams.have_passed(event.span.end + window)
-        and event.pulses.all(pulse => streams.kept.has(pulse)) {
+        and event.pulses.all(pulse => streams.kept_by_replacement.has(pulse)) {
       found.push(:for_batch(batch.sensor, batch.arrival - event.span.end))
     }
   }
@@ -111,4 +114,24 @@ pub fn with_waits(
   }
 
   List.filled_by(all_events.size, at => AwaitedEvent { event: all_events[at], wait: found[at] })
+}
+
+// What both builders make of these batches, none of which is refused. The caller says which pulses
+// the replacement keeps, so that a simulation can work those out with no batches at all.
+pub fn trial(
+  trigger: Trigger,
+  hold_ns: Int,
+  clocks: [Calibration],
+  batches: [RawBatch],
+  kept_by_replacement: [Pulse],
+) -> Trial {
+  sent = batches.map(batch => corrected_pulses(clocks[batch.sensor], batch.sensor, batch.pulses))
+  sent_count = sent.sum(pulses => pulses.size)
+  old_pulses = kept_by_old_module(sent, hold_ns)
+  Trial {
+    awaited: with_waits(events(trigger, kept_by_replacement), trigger.window_ns, clocks, batches),
+    new_dropped: sent_count - kept_by_replacement.size,
+    old_events: events(trigger, old_pulses),
+    old_dropped: sent_count - old_pulses.size,
+  }
 }

@@ -86,7 +86,7 @@ fn Case.model_refusal(self, batch: RawBatch, heard: [RawBatch]) -> BadBatch? {
   if batch.reached is some(ticks) { readings.push(ticks) }
   if readings.any(ticks => ticks < clock.zero) { return :before_the_run }
 
-  times = readings.map(ticks => model.corrected(clock, 0, RawPulse { ticks, id: 0 }).time)
+  times = readings.map(ticks => model.corrected_time(clock, ticks))
   if times.any(time => time - batch.arrival > 1_000_000_000) { return :in_the_future }
 
   previous = try heard.last_where(other => other.sensor == batch.sensor)
@@ -120,28 +120,15 @@ fn Case.model_replay(self) -> (Tally, Trial) {
   var streams = model.Streams(@trigger.window_ns, @clocks)
   for batch in heard { streams.accept(batch) }
 
-  corrected = heard.map(
-    batch => batch.pulses.map(pulse => model.corrected(@clocks[batch.sensor], batch.sensor, pulse))
-  )
-  seen = corrected.flat_map(pulses => pulses)
-  kept = model.kept_pulses(corrected, @hold_ns)
-  new_events = model.events(@trigger, streams.kept)
-  trial = Trial {
-    awaited: model.with_waits(new_events, @trigger.window_ns, @clocks, heard),
-    new_dropped: seen.size - streams.kept.size,
-    old_events: model.events(@trigger, kept),
-    old_dropped: seen.size - kept.size,
+  sensors: List<Sensor> = [0, 1, 2, 3]
+  tally = Tally {
+    pulses: heard.sum(batch => batch.pulses.size),
+    batches: @batches.size - refused.size,
+    silent_sensors: sensors.filter(sensor => not streams.active.has(sensor)),
+    refused,
   }
 
-  var silent_sensors = List<Sensor>()
-  for sensor in 0..4 {
-    if not streams.active.has(sensor) { silent_sensors.push(sensor) }
-  }
-
-  (
-    Tally { pulses: seen.size, batches: @batches.size - refused.size, silent_sensors, refused },
-    trial,
-  )
+  (tally, model.trial(@trigger, @hold_ns, @clocks, heard, streams.kept_by_replacement))
 }
 
 test "a replay gives what the model does, which gives no builder a bad batch's pulses" (seed: u64) {

@@ -3,8 +3,8 @@ import ./comparison { Verdict, compare }
 import ./detector { Detector }
 import ./ice { Ice }
 import ./model
-import ./readout { RawPulse }
 import ./simulation { Faults }
+import ./timeline { Pulse }
 
 const small = Detector { width: 3, levels: 4 }
 const bright = Ice { detector: small, duration_ns: 2_000_000, noise_hz: 500, flash_hz: 10_000 }
@@ -66,25 +66,14 @@ pub fn model_trial(
   sizes: BatchSizes,
   rng: Rng,
 ) -> Trial {
-  seen = run.sources.flat_map(source => source.pulses.map(pulse => {
-    raw = RawPulse { ticks: source.ticks_at(pulse.time), id: pulse.id }
-    model.corrected(source.clock, pulse.sensor, raw)
+  seen = run.sources.flat_map(source => source.pulses.map(pulse => Pulse {
+    ..pulse,
+    time: model.corrected_time(source.clock, source.ticks_at(pulse.time)),
   }))
 
-  sent = Delivery(run, sizes, rng).list()
-  batches = sent.map(batch => {
-    clock = run.sources[batch.sensor].clock
-    batch.pulses.map(pulse => model.corrected(clock, batch.sensor, pulse))
-  })
-
-  kept = model.kept_pulses(batches, hold_ns)
-  new_events = model.events(trigger, seen)
-  Trial {
-    awaited: model.with_waits(new_events, trigger.window_ns, run.clocks(), sent),
-    new_dropped: 0,
-    old_events: model.events(trigger, kept),
-    old_dropped: seen.size - kept.size,
-  }
+  expected = model.trial(trigger, hold_ns, run.clocks(), Delivery(run, sizes, rng).list(), seen)
+  expect expected.new_dropped == 0
+  expected
 }
 
 // Runs a trial whose hold is often too short for its late strings, and compares it with the model.
@@ -103,9 +92,7 @@ fn checked_lossy_trial(seed: u64) -> Trial {
 
   expected = model_trial(run, trigger, hold_ns, sizes, rng)
   trial = run_trial(run, trigger, hold_ns, sizes, rng)
-  expect trial.awaited == expected.awaited
-  expect trial.old_events == expected.old_events
-  expect trial.old_dropped == expected.old_dropped
+  expect trial == expected
   trial
 }
 
