@@ -1,6 +1,6 @@
 import random
 import ./detector { Detector }
-import ./timeline { Span }
+import ./timeline { Span, Time }
 
 // The world is small, so that pulses often tie, and land on the ends of windows.
 const last_time = 60
@@ -11,6 +11,10 @@ type Threshold = Int where 1 <= it <= 4
 
 fn one_string(window_ns: Window, min_sensors: Threshold) -> Trigger {
   Trigger { detector: Detector { width: 1, levels: sensor_count }, window_ns, min_sensors }
+}
+
+fn batch_of(sensor: Sensor, times: [Time], progress: Progress) -> Batch {
+  Batch { sensor, pulses: times.map(time => Pulse { time, sensor, id: time }), progress }
 }
 
 // Works out the events from all the pulses at once, a nanosecond at a time.
@@ -85,11 +89,11 @@ test "any batches in any order give the model's events, each as soon as it's saf
 test "a flash waits for a distant stream until that falls silent" {
   var builder = Builder(one_string(5, 2))
   for sensor in 0..5 {
-    pulses: List<Pulse> = if sensor < 2 { [Pulse { time: 10, sensor, id: sensor }] } else { [] }
-    expect builder.add(Batch { sensor, pulses, progress: :reached(1000) }).is_empty()
+    times: List<Time> = if sensor < 2 { [10] } else { [] }
+    expect builder.add(batch_of(sensor, times, :reached(1000))).is_empty()
   }
 
-  expect builder.add(Batch { sensor: 5, pulses: [], progress: :silent }).size == 1
+  expect builder.add(batch_of(5, [], :silent)).size == 1
   expect builder.finish().is_empty()
 }
 
@@ -104,37 +108,29 @@ test "one stream can't trigger a window by passing as several sensors" {
 test "the longest window can open at the latest time" {
   latest = (1 << 53) - 1
   var builder = Builder(Trigger { ..one_string(0, 1), window_ns: latest })
-  pulses: List<Pulse> = [Pulse { time: latest, sensor: 0, id: 0 }]
-  expect builder.add(Batch { sensor: 0, pulses, progress: :reached(latest) }).is_empty()
-  expect builder.finish() == [Event { span: Span { start: latest, end: 2 * latest }, pulses }]
+  batch = batch_of(0, [latest], :reached(latest))
+  expect builder.add(batch).is_empty()
+  expect builder.finish()
+    == [Event { span: Span { start: latest, end: 2 * latest }, pulses: batch.pulses }]
 }
 
 test "a pulse that's sent again is kept twice, but doesn't count as a second sensor" {
   threshold = each(1, 2)
   var builder = Builder(one_string(5, threshold))
-  pulse = Pulse { time: 10, sensor: 0, id: 0 }
-  for _ in 0..2 {
-    _ = builder.add(Batch { sensor: 0, pulses: [pulse], progress: :reached(10) })
-  }
+  batch = batch_of(0, [10], :reached(10))
+  for _ in 0..2 { _ = builder.add(batch) }
 
   events = builder.finish().map(event => event.pulses)
-  expect if threshold == 1 { events == [[pulse, pulse]] } else { events.is_empty() }
+  expect if threshold == 1 { events == [batch.pulses + batch.pulses] } else { events.is_empty() }
 }
 
 test "pulses are merged only as far as the end of the last closed window" {
   var builder = Builder(one_string(5, 2))
-  for sensor in 1..sensor_count {
-    _ = builder.add(Batch { sensor, pulses: [], progress: :silent })
-  }
+  for sensor in 1..sensor_count { _ = builder.add(batch_of(sensor, [], :silent)) }
 
   (progress, closed_until) = each((Progress.reached(15), 0), (:reached(19), 16), (:silent, 24))
-  pulses = [10, 14, 18].map(time => Pulse { time, sensor: 0, id: time })
-  _ = builder.add(Batch { sensor: 0, pulses, progress })
+  _ = builder.add(batch_of(0, [10, 14, 18], progress))
   expect builder.merging.closed_until == closed_until
-}
-
-fn batch_of(sensor: Sensor, times: [timeline.Time], progress: Progress) -> Batch {
-  Batch { sensor, pulses: times.map(time => Pulse { time, sensor, id: time }), progress }
 }
 
 // Two sensors in 5 ns make an event. Only sensor 0 is active, but the others may rejoin.
