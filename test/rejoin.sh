@@ -2,13 +2,20 @@
 # Replays large recordings whose sensors fall silent and return.
 set -e
 
+# restart SENSORS FROM_NS UNTIL_NS copies run.txt to restart.txt. Each sensor that matches the
+# pattern loses the batches that arrive in that time, and is reported silent in place of the first.
+restart() {
+  awk -v sensors="$1" -v from="$2" -v until="$3" '
+    $1 == "batch" && $3 ~ sensors && $2 >= from + 0 && $2 < until + 0 {
+      if (!reported[$3]++) print $1, $2, $3, "silent"
+      next
+    } 1' run.txt > restart.txt
+}
+
 # In a full-size detector, string 0 is silent from 20 to 70 ms. The events have to be those of a
 # replay that lacks the same batches, but waits for the string.
 "$PROGRAM" --width 9 --levels 60 --flash-hz 3000 --silent-sensors 0 --batch 1-4 --save run.txt > out
-awk '$1 == "batch" && $3 ~ /^0:/ && $2 >= 20e6 && $2 < 70e6 {
-  if (!reported[$3]++) print $1, $2, $3, "silent"
-  next
-} 1' run.txt > restart.txt
+restart '^0:' 20e6 70e6
 grep -v silent restart.txt > gap.txt
 
 "$PROGRAM" --replay gap.txt --hold 1s --events > waited
@@ -19,10 +26,7 @@ sed '1d; s/, waited .*//' rejoined | cmp - expected
 
 # Every hub restarts at once. The late strings come back behind windows that the others have closed.
 "$PROGRAM" --batch 4 --duration 1s --silent-sensors 0 --save run.txt > out
-awk '$1 == "batch" && $2 >= 200e6 && $2 < 250e6 {
-  if (!reported[$3]++) print $1, $2, $3, "silent"
-  next
-} 1' run.txt > restart.txt
+restart . 200e6 250e6
 "$PROGRAM" --replay restart.txt --rejoin > out
 grep -q '^Refused batches: 0$' out
 grep -q '^  replacement: 170 events, 343 late pulses dropped$' out
