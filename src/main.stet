@@ -41,21 +41,45 @@ data Options {
   replay: cli.File?,  // a recording to send, in place of a simulation
   rejoin: Bool,  // with --replay, let a silent sensor return
 }
-  where replay is not none or not rejoin, "--rejoin needs --replay",
-    // With --replay, check_replay_options refuses these options, and names the one that was given.
-    replay is not none or late_strings <= width * width,
-    "--late-strings is more than the detector has",
-    replay is not none or silent_sensors <= width * width * levels,
-    "--silent-sensors is more than the detector has",
-    replay is not none or save is none or batches.size == 1, "--save needs exactly one --batch"
 
 Options is cli.Cli {
   batches as "--batch SIZES", save as "--save FILE", replay as "--replay FILE"
 }
 
+// A simulation takes every option but --rejoin, so long as they fit together.
+fn check_simulation_options(options: Options) {
+  detector = Detector { width: options.width, levels: options.levels }
+  if options.rejoin { fail wrong_option("--rejoin needs --replay") }
+  if options.late_strings > detector.string_count() {
+    fail wrong_option("--late-strings is more than the detector has")
+  }
+
+  if options.silent_sensors > detector.sensor_count() {
+    fail wrong_option("--silent-sensors is more than the detector has")
+  }
+
+  if options.save is not none and options.batches.size != 1 {
+    fail wrong_option("--save needs exactly one --batch")
+  }
+}
+
+// A replay takes only these options.
 const replay_options = [
   "--replay", "--window-ns", "--min-sensors", "--hold", "--events", "--rejoin",
 ]
+
+// Options can't tell a default from the same value that was given, so this reads the arguments.
+// Once they've been parsed, any that starts with two dashes is known not to be a value.
+fn check_replay_options() {
+  for argument in Env.args() {
+    (name, _) = argument.cut('=')
+    if name.starts_with("--") and name != "--" and not replay_options.has(name) {
+      fail wrong_option("{system.unquoted_line(name)} can't be used with --replay")
+    }
+  }
+}
+
+fn wrong_option(message: LogLine) -> cli.Error { cli.invalid("flashes", message) }
 
 fn nanoseconds(period: Period) -> Time { period.micros() * 1000 }
 
@@ -156,17 +180,6 @@ fn compare_on_recording(path: Path, options: Options) {
   Console.print("\nRecorded batches\n{report.describe_trial(outcome, detector, options.events)}")
 }
 
-// Options can't tell a default from the same value that was given, so this reads the arguments.
-// Once they've been parsed, any that starts with two dashes is known not to be a value.
-fn check_replay_options() {
-  for argument in Env.args() {
-    (name, _) = argument.cut('=')
-    if name.starts_with("--") and name != "--" and not replay_options.has(name) {
-      fail cli.invalid("flashes", "{system.unquoted_line(name)} can't be used with --replay")
-    }
-  }
-}
-
 fn main() -> u8 {
   options = cli.read<Options>("flashes") catch e { return cli.report(e) }
   if options.replay is some(file) {
@@ -178,6 +191,7 @@ fn main() -> u8 {
       }
     }
   } else {
+    check_simulation_options(options) catch e { return cli.report(e) }
     compare_builders(options) catch e { return io.report(2, "flashes: {e}") }
   }
 
