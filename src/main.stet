@@ -1,6 +1,6 @@
 import cli
 import io
-import random
+import random { Rng }
 import system
 import ./bench { AwaitedEvent }
 import ./coincidence { SensorCount, Trigger }
@@ -48,7 +48,7 @@ Options is cli.Cli {
 
 // A simulation takes every option but --rejoin, so long as they fit together.
 fn check_simulation_options(options: Options) {
-  detector = Detector { width: options.width, levels: options.levels }
+  detector = options.detector()
   if options.rejoin { fail wrong_option("--rejoin needs --replay") }
   if options.late_strings > detector.string_count() {
     fail wrong_option("--late-strings is more than the detector has")
@@ -83,7 +83,31 @@ fn wrong_option(message: LogLine) -> cli.Error { cli.invalid("flashes", message)
 
 fn nanoseconds(period: Period) -> Time { period.micros() * 1000 }
 
-fn compare_builders(options: Options) {
+fn Options.detector(self) -> Detector { Detector { width: @width, levels: @levels } }
+
+// A replay's detector comes from its recording.
+fn Options.trigger(self, detector: Detector) -> Trigger {
+  Trigger { detector, window_ns: @window_ns, min_sensors: @min_sensors }
+}
+
+fn Options.simulate(self, edit rng: Rng) -> Run {
+  setup = Ice {
+    detector: @detector(),
+    duration_ns: nanoseconds(@duration),
+    noise_hz: @noise_hz,
+    flash_hz: @flash_hz,
+  }
+
+  faults = Faults {
+    late_strings: @late_strings,
+    delay_ns: nanoseconds(@delay),
+    silent_sensors: @silent_sensors,
+  }
+
+  Run(setup, faults, edit rng)
+}
+
+fn compare_on_simulation(options: Options) {
   // Each option reaches the simulation or the builders just as it was given.
   claim before random.new(seed) { seed == options.seed }
   claim before Run.new(ice, trouble, _) {
@@ -115,40 +139,25 @@ fn compare_builders(options: Options) {
 
   claim if options.save is none { recording.save never called }
 
-  detector = Detector { width: options.width, levels: options.levels }
-  trigger = Trigger { detector, window_ns: options.window_ns, min_sensors: options.min_sensors }
-  setup = Ice {
-    detector,
-    duration_ns: nanoseconds(options.duration),
-    noise_hz: options.noise_hz,
-    flash_hz: options.flash_hz,
-  }
-
-  faults = Faults {
-    late_strings: options.late_strings,
-    delay_ns: nanoseconds(options.delay),
-    silent_sensors: options.silent_sensors,
-  }
-
+  detector = options.detector()
   var rng = random.new(options.seed)
-  run = Run(setup, faults, edit rng)
+  run = options.simulate(edit rng)
   if options.save is some(file) {
     // The trial will deliver the same batches again. Saving first means a failure prints no report.
     recording.save(file.path(), detector, run.clocks(), Delivery(run, options.batches[0], rng))
   }
 
   Console.print(report.describe_run(run, detector))
+  print_trials(run, options, rng)
+}
 
+// Each trial starts from the same state, so it repeats whichever others are asked for.
+fn print_trials(run: Run, options: Options, rng: Rng) {
+  detector = options.detector()
   var earlier_events: List<AwaitedEvent>? = none
   for sizes in options.batches {
-    // Each trial starts from the same state, so it repeats whichever others are asked for.
-    outcome = run_trial(run, trigger, nanoseconds(options.hold), sizes, rng)
-
-    // The proof of this doesn't reach the simulated delivery, or the clock correction in C.
-    if earlier_events is some(events) and not are_same_events(events, outcome.awaited) {
-      panic("batch sizes changed the replacement's events")
-    }
-
+    outcome = run_trial(run, options.trigger(detector), nanoseconds(options.hold), sizes, rng)
+    if earlier_events is some(events) { check_same_events(events, outcome.awaited) }
     Console.print(
       "\nBatches of {sizes}\n{report.describe_trial(outcome, detector, options.events)}"
     )
@@ -156,9 +165,11 @@ fn compare_builders(options: Options) {
   }
 }
 
-// Their waits may differ.
-fn are_same_events(a: [AwaitedEvent], b: [AwaitedEvent]) -> Bool {
-  a.size == b.size and every at, awaited in a { awaited.event == b[at].event }
+// The proof that batch sizes change no event doesn't reach the simulated delivery, or the clock
+// correction in C. The events' waits may differ.
+fn check_same_events(a: [AwaitedEvent], b: [AwaitedEvent]) {
+  are_same = a.size == b.size and every at, awaited in a { awaited.event == b[at].event }
+  if not are_same { panic("batch sizes changed the replacement's events") }
 }
 
 fn compare_on_recording(path: Path, options: Options) {
@@ -174,7 +185,7 @@ fn compare_on_recording(path: Path, options: Options) {
 
   source = Recording.open(path)
   detector = source.detector
-  trigger = Trigger { detector, window_ns: options.window_ns, min_sensors: options.min_sensors }
+  trigger = options.trigger(detector)
   (tally, outcome) = replay_trial(source, trigger, nanoseconds(options.hold), options.rejoin)
   Console.print(report.describe_replay(tally, detector))
   Console.print("\nRecorded batches\n{report.describe_trial(outcome, detector, options.events)}")
@@ -192,7 +203,7 @@ fn main() -> u8 {
     }
   } else {
     check_simulation_options(options) catch e { return cli.report(e) }
-    compare_builders(options) catch e { return io.report(2, "flashes: {e}") }
+    compare_on_simulation(options) catch e { return io.report(2, "flashes: {e}") }
   }
 
   0
