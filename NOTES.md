@@ -20,8 +20,8 @@ Rules 1 to 5 are about the pulses that the replacement keeps.
    `silent`, whether that was accepted or refused.
 8. No batch is refused for what other sensors have sent.
 9. No reading that's more than a second after its batch's arrival reaches either builder.
-10. Replaying a saved trial with the same window, threshold and hold refuses nothing, and repeats its
-    indented lines exactly, waits included.
+10. Replaying a saved trial with the same window, threshold and hold refuses nothing, and repeats
+    its indented lines exactly, waits included.
 11. A save that fails leaves any earlier file intact.
 12. A run's time follows its number of readings, and not how many pulses share a window.
 

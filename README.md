@@ -1,14 +1,17 @@
 # Flashes in the Ice
 
 Buried sensors at the South Pole see bursts of light, and a trigger groups their pulses into events.
-This command sends the same simulated pulses, in varied batches, to an older trigger in C and to a
-replacement for its event builder. It lists the events that the old one lost, split or gave different
-members. It can also replay a recording of your own streams.
+The older trigger, written in C, can lose pulses when a sensor's stream arrives late. This command
+shows what that costs. It sends the same pulses to the old module and to a replacement for its event
+builder, and lists the events that the old one lost, split or gave different members. The pulses
+come from a simulation, in varied batches, or from a recording of your own streams.
 
 ## Running it
 
 Build it with `stet build`, which needs a C compiler. That writes tmp/main, and the folder
 tmp/main.foreign, which has to stay beside it. `tmp/main --help` lists the options.
+
+This simulates 50 ms, and makes a trial with each of two batch sizes:
 
     $ tmp/main --seed 38 --duration 50ms --batch 1 --batch 6
     Simulated 7,971 pulses on 320 sensors.
@@ -34,34 +37,79 @@ tmp/main.foreign, which has to stay beside it. `tmp/main --help` lists the optio
         old event 38,935,804 to 38,936,182 ns
         missing 9:14+1060 9:14+1185
 
-`4:14+8` is a pulse on string 4, level 14, 8 ns after the event's start. An *extra* event is one that
-only the old module built. Add `--hold 1s`, and the two agree. The exit code is 0 whether or not they
-do, and 101 for a panic or lost output. It's 2 for a wrong option, an unreadable or malformed
-recording, a save that failed or a missing tmp/main.foreign.
+`4:14+8` is a pulse on string 4, level 14, 8 ns after the event's start. One of the replacement's
+events is *lost* if no old event has any of its pulses, *split* if several do, and *changed* if one
+does but has different members. An *extra* event is one that only the old module built. Add
+`--hold 1s`, and the two agree. The exit code is 0 whether or not they do, and 101 for a panic or
+lost output. It's 2 for a wrong option, an unreadable or malformed recording, a save that failed or
+a missing tmp/main.foreign.
 
-One second of a full-size detector (`--width 9 --levels 60 --duration 1s --batch 1`, 2.4 million
-pulses) takes about half a minute, mostly in calls to the sandboxed C code, and 140 MB. The whole run
-is held in memory, and each sensor takes about 200 bytes more. Nothing refuses a run that's too large
-for the machine.
+## What an event is
 
-## Each event's wait
+Each pulse opens a window, which triggers if enough distinct neighbors of that pulse's sensor have a
+pulse in it. Neighbors are at most one string away in the grid, diagonals included, and at most two
+levels up or down. A sensor counts as its own neighbor. Triggered windows that overlap are joined
+into one event, which holds every pulse from that time.
 
-`--events` ends each trial with all the replacement's events, and their pulses:
+So two flashes at once are one event, however far apart they are. And only the neighbors of the
+sensor that opens a window count: pulses on levels 0, 2 and 4 of a string count as three if level 2
+is first, but not if a particle passes them in order.
 
+Both builders define an event in that way, and use the C module's clock correction. They differ in
+when they close a window:
+
+- **The old module** (legacy/) holds pulses for a fixed time, and drops those that arrive later.
+  A larger batch takes longer to fill, so batch sizes change its events.
+- **The replacement** (src/builder.stet) waits until every stream has passed the window's end, or
+  has been reported silent.
+
+## Replaying a recording
+
+`--replay FILE` sends a recording's batches to both builders, in file order. Save this as run.txt:
+
+    # Three sensors on one string see a flash, but 0:2 reports it late.
+    detector 1 3
+    clock 0:0 0 0
+    clock 0:1 0 0
+    clock 0:2 0 0
+    batch 6000 0:0 200 4 200
+    batch 6000 0:1 200 5
+    batch 9000 0:2 200 6
+    end
+
+Each batch gives its arrival in nanoseconds, its sensor, the time that its stream has reached, and
+then its pulses. Those times are in 25 ns ticks. If the old module holds pulses for only a
+microsecond, it drops two of them, and loses the event:
+
+    $ tmp/main --replay run.txt --hold 1us --events
+    Replayed 4 pulses in 3 batches on 3 sensors.
+    Silent sensors: none
+    Refused batches: 0
+
+    Recorded batches
+      replacement: 1 event
+      old module:  0 events, 2 late pulses dropped
+      0 same, 1 lost, 0 split, 0 changed, 0 extra
+      lost: 100 to 400 ns, 3 pulses
+        missing 0:0+0 0:1+25 0:2+50
       event: 100 to 400 ns, 3 pulses, waited 8,600 ns for 0:2
         0:0+0 0:1+25 0:2+50
 
-It names the sensor whose batch brought the event out. The wait is that batch's arrival minus the
-event's end, even if that's negative. An event that only the run's end brings out says
+A replay takes only `--window-ns`, `--min-sensors`, `--hold`, `--events` and `--rejoin`.
+
+To record a simulation, give it `--save FILE` and exactly one `--batch`. It still prints its report.
+If it can't save, any earlier FILE is left intact. Options aren't saved, so give the same window,
+threshold and hold again to repeat the trial.
+
+### Each event's wait
+
+`--events` ends a replay, or each simulated trial, with all the replacement's events and their
+pulses. It names the sensor whose batch brought each event out. The wait is that batch's arrival
+minus the event's end, even if that's negative. An event that only the run's end brings out says
 `waited until the end for 0:2`, and names the active stream that was then furthest behind in
 corrected time. A stream with no accepted batch is at 0, and ties go to the first sensor.
 
-## Recordings
-
-`--save FILE` needs exactly one `--batch`, and writes that trial's recording as well as printing the
-report. If it can't, any earlier FILE is left intact. `--replay FILE` sends a recording's batches to
-both builders, in file order. It takes only `--window-ns`, `--min-sensors`, `--hold`, `--events` and
-`--rejoin`. Those aren't saved, so give them again to repeat a trial.
+### The format
 
 A recording is text, in this order:
 
@@ -71,9 +119,9 @@ A recording is text, in this order:
     end
 
 - WIDTH and LEVELS are 1 to 1000.
-- Every sensor, written like `4:14`, has exactly one clock line, in any order. ZERO is what its clock
-  read when the run began. DRIFT_PPB is how much too long its 25 ns ticks are, in parts per billion,
-  and is within a million either way. No other number may be negative.
+- Every sensor, written like `4:14`, has exactly one clock line, in any order. ZERO is what its
+  clock read when the run began. DRIFT_PPB is how much too long its 25 ns ticks are, in parts per
+  billion, and is within a million either way. No other number may be negative.
 - Any number of batches follow. Their arrivals are since the run began, are below 2^53, and never
   decrease.
 - ZERO, REACHED and each PULSE are the sensor's own ticks, below 2^48. REACHED promises that every
@@ -82,8 +130,11 @@ A recording is text, in this order:
 - White space separates fields. Blank lines and lines starting with `#` are skipped, but numbered.
 
 A malformed recording gives no report. The error names the file, and the first bad line or what's
-missing. But a bad batch is only listed, with the first of these reasons that fits, and the replay
-goes on without it:
+missing.
+
+### Refused batches
+
+A bad batch is listed with the first of these reasons that fits, and the replay goes on without it:
 
 1. `before the run`: a pulse or REACHED is below ZERO.
 2. `in the future`: a pulse or REACHED, in corrected time, is more than 1,000,000,000 ns after the
@@ -96,7 +147,7 @@ A refused batch isn't counted in the report's first line, and neither builder ge
 if its REACHED is `silent`, its sensor is silent from then on, and the events that this brings out
 waited for that batch.
 
-There are three limits:
+Refusing batches has three limits:
 
 - Equal readings that are accepted are separate pulses, so a pulse that a hub sends again is kept
   twice unless its stream has passed it.
@@ -106,13 +157,7 @@ There are three limits:
   makes its sensor's good batches go backward. Such a pulse, if its window closes while every sensor
   is silent, makes all the returning pulses late.
 
-The full-size second above makes a recording of 305 MB, which replays as fast as it simulates. The
-file is read a line at a time. But besides its report and the pulses that are waiting, a replay holds
-both builders' events, with all their pulses, even without `--events`. So its memory grows with its
-events. A recording of `--duration 20s --batch 16 --flash-hz 20000`, replayed with `--hold 100ms`,
-takes 528 MB for its 309,342 events, against 13 MB with no events.
-
-## Letting a silent sensor rejoin
+### Letting a silent sensor rejoin
 
 With `--rejoin`, which needs `--replay`, a sensor may fall silent and return any number of times. A
 returning batch's pulses go to both builders, and its stream is active again at its REACHED, so
@@ -133,107 +178,64 @@ them:
 - If REACHED is at or before the last closed window's end, the stream counts as having reached the
   nanosecond after that end, for waits too. `went backward` still goes by the number that it gave.
 
-The limit is that batch sizes and order of arrival can change which pulses are dropped after a
-return, and so can change the replacement's events.
+SPEC.md promises that batch sizes never change the replacement's events. **A return under `--rejoin`
+is the one exception to that promise.** After a return, batch sizes and order of arrival can change
+which pulses are dropped, and so can change the events.
 
-## What an event is
+## Time and memory
 
-Each pulse opens a window, which triggers if enough distinct neighbors of that pulse's sensor have a
-pulse in it. Neighbors are at most one string away in the grid, diagonals included, and at most two
-levels up or down. A sensor counts as its own neighbor. Triggered windows that overlap are joined
-into one event, which holds every pulse from that time.
+One second of a full-size detector (`--width 9 --levels 60 --duration 1s --batch 1`, 2.4 million
+pulses) takes about half a minute, mostly in calls to the sandboxed C code, and 140 MB. The whole
+run is held in memory, and each sensor takes about 200 bytes more. Nothing refuses a run that's too
+large for the machine.
 
-So two flashes at once are one event, however far apart they are. And only the neighbors of the
-sensor that opens a window count: pulses on levels 0, 2 and 4 of a string count as three if level 2
-is first, but not if a particle passes them in order.
+That second makes a recording of 305 MB, which replays as fast as it simulates. The file is read a
+line at a time. But besides its report and the pulses that are waiting, a replay holds both
+builders' events, with all their pulses, even without `--events`. So its memory grows with its
+events. A recording of `--duration 20s --batch 16 --flash-hz 20000`, replayed with `--hold 100ms`,
+takes 528 MB for its 309,342 events, against 13 MB with no events.
 
-Both builders follow that rule, and both use the C module's clock correction. They differ in when
-they close a window:
+## What's proved, and what's only tested
 
-- **The old module** (legacy/) holds pulses for a fixed time, and drops those that arrive later.
-  A larger batch takes longer to fill, so batch sizes change its events.
-- **The replacement** (src/builder.stet) waits until every stream has passed the window's end, or
-  has been reported silent.
+`stet prove` checks the proofs, which hold for every input, and `stet test --scripts` runs the
+tests. The proofs don't show that the program finishes or never panics.
 
-## What's proved
-
-**The replacement's events** follow these rules, whatever batches it's given, with or without
-`--rejoin` (src/guarantees.stet, src/builder.stet).
+**The replacement's events.** These rules are proved of the pulses that it keeps, with or without
+`--rejoin` (src/guarantees.stet):
 
 - No pulse belongs to two events.
-- Every event has pulses from enough distinct neighboring sensors within one window.
-- Every window with enough of them is in an event, with all its pulses.
-- Neighbors are exactly the sensors described above, and a window starts at its pulse and lasts
-  `--window-ns` (src/detector.stet, src/coincidence.stet).
-- A window closes only after every active stream has passed its end, and never opens again. No
-  stream is active once the run has ended.
-- A silent stream holds nothing up. An event comes out with the very batch that leaves every active
-  stream more than one window past the event's end. Once all are silent, every event is out.
-- Two runs that keep the same pulses end with the same events, whatever their batch sizes and
-  order of arrival.
+- Every event has enough distinct neighbors within one window, as described above. Every window that
+  has enough is in an event, with all its pulses.
+- A window closes only after every active stream has passed its end, and never opens again.
+- An event comes out as soon as every active stream is more than one window past its end, so a
+  silent sensor holds nothing up.
+- The same pulses give the same events, whatever their batch sizes and order of arrival.
 
-Those rules cover the pulses that the replacement keeps. It drops exactly the accepted pulses that
-are at or before the end of a window that had already closed, and counts them. Without `--rejoin`,
-it drops none.
+**A fair comparison.** It's proved that every batch is tried, in order, and that both builders get
+each accepted pulse once, and no others. The replacement drops, and counts, exactly the pulses that
+are at or before the end of a window that had already closed, and without `--rejoin` it drops none.
+Its events all reach the comparison, where they're rightly called same, lost, split or changed, with
+the right missing and added pulses, and the extra events are right too. The old module and the clock
+correction that both builders use are C code, which is only tested. So is passing on the old
+module's results.
 
-**Refusals** (src/builder.stet, src/bench.stet):
+**Bad batches.** It's proved that a batch is refused exactly when one of the four reasons fits,
+going by what the clock correction returned, and for the first that does. A refused batch changes
+nothing for either builder, except that its report of silence counts. That the report lists it with
+the right line and reason is only tested.
 
-- After any batch that says `silent`, accepted or refused, the replacement has its sensor as silent.
-- Apart from that and the events that it brings out, a refused batch changes nothing for either
-  builder, so a silent sensor stays silent.
-- A batch is refused exactly when one of these holds, and for the first that does:
-  1. `before the run`: its clock correction fails.
-  2. `in the future`: a corrected time is more than a second after its arrival.
-  3. `already silent`: its sensor is silent, without `--rejoin`.
-  4. `went backward`: it goes back before the last time that its stream really gave.
-- The replacement also refuses a batch from an unknown sensor, or with another sensor's pulse.
+**Waits.** It's proved that each event's wait is worked out as described above. That a trial or a
+replay passes it on to the report is only tested.
 
-**Trials and replays** (src/trial.stet, src/replay.stet, src/bench.stet, src/legacy.stet):
+**Options.** It's proved that each number, once parsed, reaches the simulation, the trial or the
+replay unchanged, and that each `--batch` gets a trial of the same simulated run, unless a save
+fails. Parsing and checking options are only tested.
 
-- Every batch that's delivered or read is tried, in order, even if it has no pulses. In a replay,
-  the accepted and refused batches add up to those that were read.
-- Both builders get every accepted pulse once, under its own sensor, and get no others.
-- The replacement's events are returned just as it built them, with none left out, and so is its
-  count of dropped pulses.
-- Each event gets one wait, with the sensor and the length described above.
-- In a simulated trial, the replacement gets each batch's pulses and REACHED just as the C code
-  corrected them, by that sensor's clock. In a replay, that's only tested.
+**Recordings.** It's proved that a replay that fails prints no report. Reading and saving recordings
+are only tested. So are the times at which a replay's pulses and returning sensors reach the
+replacement, and that `--rejoin` makes no difference unless a sensor returns.
 
-**The comparison**, for any two lists of events that use no pulse twice (src/comparison.stet):
-
-- Each of the replacement's events is rightly called same, lost, split or changed, with the right old
-  events, missing pulses and added pulses.
-- An event is only called the same if an old one has exactly its members.
-- The extra events are exactly the old ones that share no pulse with any of the replacement's.
-
-**The command** (src/main.stet):
-
-- Each option's number, once parsed, reaches the simulation, the trial or the replay unchanged.
-- Unless a save fails, there's one trial for each `--batch`, in order, all of the same simulated run.
-- A replay that fails prints no report.
-
-## What's only tested or checked at run time
-
-- The proofs don't show that a call finishes or never panics.
-- All of the C code is only tested: clock correction against exact arithmetic, and the old builder
-  against a plain model (src/model.tests) of which pulses it drops, which events it builds from the
-  rest, and when. It also has to match the replacement when it drops nothing.
-- A trial's proof starts at the batches that were delivered. That they hold every simulated pulse,
-  and that the trial returns the old module's events and its count of dropped pulses, is tested
-  against that model on drawn runs.
-- Reading and writing recordings is only tested. So is that a saved trial's replay repeats its lines,
-  on drawn options, and that a failed save leaves the earlier file. test/replay.sh tries those on
-  real files, and times a replay.
-- A replay's proof starts at the batches that were read, and compares corrected times. That its
-  refusals follow the rules in ticks, and are listed with the right lines, sensors and reasons, is
-  tested against a model on drawn recordings. So are its pulse count, silent sensors and old events,
-  that a returning sensor is active again at its REACHED or just after the last closed window, and
-  that a trial or a replay returns the waits that were worked out.
-- That `--rejoin` changes nothing unless a sensor returns is only tested, on drawn recordings.
-- That long windows and frequent returns don't slow a run much is only tested, by
-  test/long_windows.sh and test/rejoin.sh.
-- The simulation, the timing of batches, the parsing of options and the report's text are only
-  tested. One test runs the whole command on drawn options, and compares it with the model.
-- Every run of the command checks that all its trials gave the replacement the same events, and that
-  neither builder used a pulse twice. It panics otherwise. Tests set off both checks, by faking
-  wrong answers from the C code.
+**The rest is only tested:** the simulation and its batches, the report's text and totals, its list
+of silent sensors, and speed. Many tests compare random runs with a slow, plain model
+(src/model.tests). Two rules are also checked on every run, which panics if its trials gave the
+replacement different events, or if either builder used a pulse twice.

@@ -48,7 +48,7 @@ pub const example_findings = """
       missing 9:14+1060 9:14+1185
   """
 
-test "the README's example" {
+test "the README's simulation" {
   expect run_with("--seed 38 --duration 50ms --batch 1 --batch 6") == 0
   expect Stdout.out == """
     {example_heading}
@@ -60,6 +60,36 @@ test "the README's example" {
 
     Batches of 6
     {example_findings}
+
+    """
+}
+
+test "the README's recording" {
+  text = """
+    # Three sensors on one string see a flash, but 0:2 reports it late.
+    detector 1 3
+    clock 0:0 0 0
+    clock 0:1 0 0
+    clock 0:2 0 0
+    batch 6000 0:0 200 4 200
+    batch 6000 0:1 200 5
+    batch 9000 0:2 200 6
+    end
+    """
+  expect replay_text(text, "--hold 1us --events") == 0
+  expect Stdout.out == """
+    Replayed 4 pulses in 3 batches on 3 sensors.
+    Silent sensors: none
+    Refused batches: 0
+
+    Recorded batches
+      replacement: 1 event
+      old module:  0 events, 2 late pulses dropped
+      0 same, 1 lost, 0 split, 0 changed, 0 extra
+      lost: 100 to 400 ns, 3 pulses
+        missing 0:0+0 0:1+25 0:2+50
+      event: 100 to 400 ns, 3 pulses, waited 8,600 ns for 0:2
+        0:0+0 0:1+25 0:2+50
 
     """
 }
