@@ -214,10 +214,10 @@ tests. The proofs don't show that the program finishes or never panics.
 **A fair comparison.** It's proved that every batch is tried, in order, and that both builders get
 each accepted pulse once, and no others. The replacement drops, and counts, exactly the pulses that
 are at or before the end of a window that had already closed, and without `--rejoin` it drops none.
-Its events all reach the comparison, where they're rightly called same, lost, split or changed, with
-the right missing and added pulses, and the extra events are right too. The old module and the clock
-correction that both builders use are C code, which is only tested. So is passing on the old
-module's results.
+All of its events are returned from a trial or a replay, and the comparison rightly calls each one
+same, lost, split or changed. It also finds exactly the missing and added pulses, and the extra
+events. The old module and the clock correction that both builders use are C code, which is only
+tested. So is passing on the old module's results.
 
 **Bad batches.** It's proved that a batch is refused exactly when one of the four reasons fits,
 going by what the clock correction returned, and for the first that does. A refused batch changes
