@@ -193,7 +193,7 @@ That second makes a recording of 305 MB, which replays as fast as it simulates. 
 line at a time. But besides its report and the pulses that are waiting, a replay holds both
 builders' events, with all their pulses, even without `--events`. So its memory grows with its
 events. A recording of `--duration 20s --batch 16 --flash-hz 20000`, replayed with `--hold 100ms`,
-takes 528 MB for its 309,342 events, against 13 MB with no events.
+takes 510 MB for its 309,342 events, against 13 MB with no events.
 
 ## What's proved, and what's only tested
 
